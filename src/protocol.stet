@@ -1,0 +1,46 @@
+// The text of the line protocol. No reply repeats what a tester typed, since that may be a key.
+import ./ecu { Reply, Request }
+import ./memory { Parameter }
+
+pub type Command = blank | help | quit | request(Request)
+
+pub table BadLine   | reply: Str {
+  unknown_command   | "error unknown-command: type help for the commands"
+  unknown_parameter | "error unknown-parameter: type help for the names"
+}
+
+pub const greeting = "ok bench ECU ready, type help for the commands"
+
+pub fn parse(line: [u8]) -> Command fails BadLine {
+  text = line.lower_ascii().utf8_lossy()
+  match text.words().list() {
+    [] => :blank
+    ["help"] => :help
+    ["quit"] => :quit
+    ["read", name] => :request(:read(parse_parameter(name)))
+    else => fail BadLine.unknown_command
+  }
+}
+
+fn parse_parameter(name: Str) -> Parameter fails BadLine {
+  Parameter.from_label(name) else fail BadLine.unknown_parameter
+}
+
+pub fn format(reply: Reply) -> Text {
+  match reply {
+    :value(parameter, value) => "ok {parameter.label} {value}"
+  }
+}
+
+const command_help = """
+  # read NAME         show a calibration value
+  # quit              disconnect
+  """
+
+pub fn help() -> Text {
+  parameters = Parameter.all.map(parameter => {
+    "#   {parameter.label.pad_end(16)}{parameter.low} to {parameter.high} {parameter.unit}"
+  })
+
+  "{command_help}\n# NAME is one of:\n{parameters.join("\n")}\nok"
+}
