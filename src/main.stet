@@ -3,22 +3,25 @@ import net
 import shared_state
 import tasks
 import server/listener
+import ./access { Gate }
 import ./ecu { Ecu }
+import ./lockout { PositiveDuration }
 import ./talk { Bench }
 
 // Simulates an engine control unit for testers, who reach it over a line protocol.
 data Options is cli.Cli {
-  listen: net.Address,  // where testers connect
+  listen: net.Address,                   // where testers connect
+  idle_timeout: PositiveDuration = 60s,  // how long a session lasts without a request
 }
 
 // The exit code is 2 for a bad option or setting, and 1 for any other failure.
 fn main() {
-  Options { listen: address } = cli.read<Options>("bench-ecu")
-  with Bench = shared_state.new(Ecu.new()) {
+  Options { listen: address, idle_timeout } = cli.read<Options>("bench-ecu")
+  with Bench = shared_state.new(Ecu.new(Gate.new(idle_timeout))) {
     has_listened = listener.serve(
       address.host,
       address.port,
-      talk.options,
+      talk.listener_options(idle_timeout),
       port => Console.line("listening on {address.line_with_port(port)}"),
       connection => talk.serve_tester(edit connection),
       talk.send_goodbye,

@@ -1,5 +1,5 @@
 // These tests run the real main on a simulated network and clock.
-import server/scenarios { checkpoint, send_sigterm, write_bytes }
+import server/scenarios { checkpoint, send_sigterm, wait, write_bytes }
 
 const greeting = "ok bench ECU ready, type help for the commands\n"
 
@@ -39,6 +39,36 @@ test "a line that's too long closes the connection" with scenarios {
 
     reply = write_bytes("ann", "{"read fan-start".pad_end(1_025)}\n", 1s)
     expect reply.bytes() == "error line-too-long: a line may have 1024 bytes\n"
+    expect reply.is_closed()
+  })
+}
+
+test "each tester has a session, which lapses after a minute without a request" with scenarios {
+  with_bench(() => {
+    expect ask("ann", "session extended") == "ok session extended"
+    expect ask("bob", "status").starts_with("ok session=default")
+
+    wait(59s)
+    expect ask("ann", "ping") == "ok pong"
+    wait(59s)
+    expect ask("ann", "status").starts_with("ok session=extended")
+
+    // Only a request to the control unit keeps a session alive.
+    wait(30s)
+    _ = ask("ann", "help\n\nnonsense")
+    wait(30s)
+    expect ask("ann", "status").starts_with("ok session=default")
+  })
+}
+
+test "a silent connection is closed an hour after its session lapses" with scenarios {
+  with_bench(() => {
+    expect ask("ann", "ping") == "ok pong"
+    wait(60m, jumps: 5)
+    expect not write_bytes("ann", "", 1s).is_closed()
+
+    reply = write_bytes("ann", "", 2m)
+    expect reply.bytes() == "error silent: closing a connection that isn't in use\n"
     expect reply.is_closed()
   })
 }

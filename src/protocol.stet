@@ -1,5 +1,5 @@
 // The text of the line protocol. No reply repeats what a tester typed, since that may be a key.
-import ./ecu { Reply, Request }
+import ./ecu { Reply, Request, Status }
 import ./memory { Parameter }
 
 pub type Command = blank | help | quit | request(Request)
@@ -17,6 +17,10 @@ pub fn parse(line: [u8]) -> Command fails BadLine {
     [] => :blank
     ["help"] => :help
     ["quit"] => :quit
+    ["ping"] => :request(:ping)
+    ["status"] => :request(:status)
+    ["session", "default"] => :request(:start_session(:default))
+    ["session", "extended"] => :request(:start_session(:extended))
     ["read", name] => :request(:read(parse_parameter(name)))
     else => fail BadLine.unknown_command
   }
@@ -28,11 +32,27 @@ fn parse_parameter(name: Str) -> Parameter fails BadLine {
 
 pub fn format(reply: Reply) -> Text {
   match reply {
+    :pong => "ok pong"
+    :status(status) => format_status(status)
+    :session_started(kind) => "ok session {kind.name}"
     :value(parameter, value) => "ok {parameter.label} {value}"
   }
 }
 
+fn format_status(status: Status) -> Text {
+  session = match status.stage {
+    :default => "session=default access=locked"
+    :locked => "session=extended access=locked"
+  }
+
+  "ok {session}"
+}
+
 const command_help = """
+  # session extended  start a new extended session, which is locked
+  # session default   go back to the default session
+  # status            show where this session stands
+  # ping              keep this session alive
   # read NAME         show a calibration value
   # quit              disconnect
   """

@@ -3,6 +3,7 @@ import net
 import shared_state { SharedState }
 import tasks
 import server/listener
+import ./access { Session }
 import ./ecu { Ecu, Reply, Request }
 import ./protocol
 
@@ -10,13 +11,17 @@ const max_line_size = 1_024
 
 pub shared port Bench = SharedState<Ecu>
 
-pub const options: listener.Options = listener.Options {
-  files_per_connection: 0,
-  shutdown_timeout: 4s,
-  limits: tasks.Limits { cpu: :per_slice(10s), memory: 1 << 20 },
+pub fn listener_options(session_timeout: Duration) -> listener.Options {
+  listener.Options {
+    idle_timeout: session_timeout + 1h,  // A connection outlives its session.
+    files_per_connection: 0,
+    shutdown_timeout: 4s,
+    limits: tasks.Limits { cpu: :per_slice(10s), memory: 1 << 20 },
+  }
 }
 
 pub fn serve_tester(edit connection: listener.Connection) {
+  var session = Session.new()
   send_line(edit connection, protocol.greeting)
   loop {
     connection.mark_idle()  // A shutdown doesn't wait for a connection that is between requests.
@@ -32,13 +37,24 @@ pub fn serve_tester(edit connection: listener.Connection) {
       :blank => {}
       :help => send_line(edit connection, protocol.help())
       :quit => return send_line(edit connection, "ok bye")
-      :request(request) => send_line(edit connection, protocol.format(ask_ecu(request)))
+      :request(request) => {
+        reply = ask_ecu(edit session, request)
+        send_line(edit connection, protocol.format(reply))
+      }
     }
   }
 }
 
-fn ask_ecu(request: Request) -> Reply {
-  shared_state.change(Bench, (unit, _) => unit.handle(request))
+fn ask_ecu(edit session: Session, request: Request) -> Reply {
+  // A change may run more than once, so it works on a copy of the session.
+  (reply, next_session) = shared_state.change(Bench, (unit, _) => {
+    var draft = copy session
+    answer = unit.handle(edit draft, request, Clock.monotonic())
+    (answer, draft)
+  })
+
+  session = next_session
+  reply
 }
 
 fn send_line(edit connection: listener.Connection, line: Str) { connection.send("{line}\n") }
