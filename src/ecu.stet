@@ -1,28 +1,68 @@
 // The simulated engine control unit, which all testers share.
-import ./access { Gate, Session, SessionKind, Stage }
+import ./access { Gate, KeyAnswer, SeedAnswer, Session, SessionKind, Stage }
 import ./memory { Memory, Parameter }
+import ./seed_key { Key, Secret }
 
-pub type Request = ping | status | start_session(SessionKind) | read(Parameter)
+pub type Request = ping | status | start_session(SessionKind) | seed | key(Key) | read(Parameter)
 
 pub data Status { stage: Stage }
 
-pub type Reply = pong | status(Status) | session_started(SessionKind) | value(Parameter, Int)
+pub type Reply =
+  | pong
+  | status(Status)
+  | session_started(SessionKind)
+  | seed(SeedAnswer)
+  | key(KeyAnswer)
+  | value(Parameter, Int)
 
 pub type Ecu { gate: Gate, memory: Memory }
 
 pub fn Ecu.new(take gate: Gate) -> Ecu { Ecu { gate, memory: Memory.new() } }
 
 // Acts on one request from `session`. This is the only way to change the control unit, so the
-// claims here cover every command, including any that's added later.
-pub fn Ecu.handle(edit self, edit session: Session, request: Request, now: MonotonicTime) -> Reply {
-  // The stage that the session was really in when the request arrived.
-  spec is_idle = now - (old session).last_heard >= (old @gate).idle_timeout
+// claims here cover every command, including any that's added later. The secret is passed in,
+// because its seal keeps it out of the shared state.
+pub fn Ecu.handle(
+  edit self,
+  edit session: Session,
+  request: Request,
+  secret: Secret,
+  now: MonotonicTime,
+) -> Reply {
+  // How things really stood when the request arrived.
+  spec before = old @gate
+  spec is_idle = now - (old session).last_heard >= before.idle_timeout
   spec stage = if is_idle { Stage.default } else { (old session).stage }
+  spec holds_open_seed = stage == :challenged(before.seeds_granted) and before.open_seed is not none
+  spec is_attempt = request is :key(_) and holds_open_seed
+  spec is_right_key = holds_open_seed
+    and request is :key(key)
+    and before.open_seed is some(seed)
+    and secret.key_for(seed).matches(key)
 
   // A session that was idle too long is back in the default session, until it starts another.
   claim if is_idle and request is not :start_session(:extended) { session.stage is :default }
-  claim session.last_heard == now and @gate.idle_timeout == (old @gate).idle_timeout
+  claim session.last_heard == now and @gate.idle_timeout == before.idle_timeout
   claim if request is :status { result is :status(shown) and shown.stage == stage }
+
+  // The right key for the session's own seed unlocks it, and nothing else does.
+  claim (result is :key(:unlocked)) == is_right_key
+  claim (result is :key(:wrong)) == (is_attempt and not is_right_key)
+  claim (session.stage is :unlocked)
+    == (is_right_key or (stage is :unlocked and request is not :start_session(_)))
+
+  // A new seed replaces the open one, and an attempt uses it up. Nothing else opens a seed, or
+  // gives a session a seed's number.
+  claim (result is :seed(:granted(_))) == (request is :seed and stage is :locked | :challenged(_))
+  claim if result is :seed(:granted(granted)) {
+    @gate.seeds_granted == before.seeds_granted + 1
+      and @gate.open_seed == granted
+      and session.stage == :challenged(@gate.seeds_granted)
+  } else {
+    @gate.seeds_granted == before.seeds_granted
+      and @gate.open_seed == (if is_attempt { none } else { before.open_seed })
+      and (session.stage is not :challenged(_) or session.stage == stage)
+  }
 
   @gate.resume(edit session, now)
   match request {
@@ -32,6 +72,8 @@ pub fn Ecu.handle(edit self, edit session: Session, request: Request, now: Monot
       session.start(kind)
       :session_started(kind)
     }
+    :seed => :seed(@gate.request_seed(edit session))
+    :key(key) => :key(@gate.try_key(edit session, key, secret))
     :read(parameter) => :value(parameter, @memory.value(parameter))
   }
 }

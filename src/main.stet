@@ -6,6 +6,7 @@ import server/listener
 import ./access { Gate }
 import ./ecu { Ecu }
 import ./lockout { PositiveDuration }
+import ./seed_key { Secret }
 import ./talk { Bench }
 
 // Simulates an engine control unit for testers, who reach it over a line protocol.
@@ -17,13 +18,15 @@ data Options is cli.Cli {
 // The exit code is 2 for a bad option or setting, and 1 for any other failure.
 fn main() {
   Options { listen: address, idle_timeout } = cli.read<Options>("bench-ecu")
-  with Bench = shared_state.new(Ecu.new(Gate.new(idle_timeout))) {
+  secret = Secret.from_env()
+  gate = Gate.new(idle_timeout)
+  with Bench = shared_state.new(Ecu.new(gate)) {
     has_listened = listener.serve(
       address.host,
       address.port,
       talk.listener_options(idle_timeout),
       port => Console.line("listening on {address.line_with_port(port)}"),
-      connection => talk.serve_tester(edit connection),
+      connection => talk.serve_tester(edit connection, secret),
       talk.send_goodbye,
     )
     if not has_listened { tasks.quit(1) }

@@ -1,16 +1,43 @@
 // These tests run the real main on a simulated network and clock.
-import server/scenarios { checkpoint, send_sigterm, wait, write_bytes }
+import codec
+import siphash
+import server/scenarios { checkpoint, close, run_command, send_sigterm, wait, write_bytes }
 
 const greeting = "ok bench ECU ready, type help for the commands\n"
+const secret_digits = "000102030405060708090a0b0c0d0e0f"
+const no_seed = "error no-seed: this session has no valid seed, so ask for a new one"
+const not_extended = "error not-extended: start an extended session first"
 
 fn with_bench(scenario: fn()) {
-  scenarios.run(main, settings: ["--listen", "127.0.0.1:8090"], scenario)
+  settings: List<Str> = ["--listen", "127.0.0.1:8090", "WORKSHOP_SECRET={secret_digits}"]
+  scenarios.run(main, settings: settings, scenario)
 }
 
 // Sends a line on the tester's connection, which stays open, and returns the reply.
 fn ask(tester: Str, line: Str) -> Text {
   write_bytes(tester, "{line}\n", 1s).bytes().utf8_lossy().trim_prefix(greeting).trim_suffix("\n")
 }
+
+// Asks for a seed, and works out its key as a tester would.
+fn next_key(tester: Str) -> Text {
+  reply = ask(tester, "seed")
+  seed = reply.strip_prefix("ok seed ") else panic("no seed: {reply}")
+  expect seed.size == 32
+  codec.hex(
+    siphash.siphash([0, 1, 2, 3, 4, 5, 6, 7, 8, 9, 10, 11, 12, 13, 14, 15], seed).le_bytes()
+  )
+}
+
+fn start_extended(tester: Str) {
+  expect ask(tester, "session extended") == "ok session extended"
+}
+
+fn unlock(tester: Str) {
+  start_extended(tester)
+  expect ask(tester, "key {next_key(tester)}") == "ok unlocked"
+}
+
+fn is_unlocked(tester: Str) -> Bool { ask(tester, "status").contains("access=unlocked") }
 
 test "a tester is greeted, reads a value and leaves" with scenarios {
   with_bench(() => {
@@ -58,6 +85,75 @@ test "each tester has a session, which lapses after a minute without a request" 
     _ = ask("ann", "help\n\nnonsense")
     wait(30s)
     expect ask("ann", "status").starts_with("ok session=default")
+  })
+}
+
+test "the right key unlocks only the session that asked for the seed" with scenarios {
+  with_bench(() => {
+    expect ask("ann", "seed") == not_extended
+    expect ask("ann", "key 00") == not_extended
+    start_extended("ann")
+    start_extended("bob")
+    expect ask("ann", "key 00") == no_seed
+
+    key = next_key("ann")
+    expect ask("bob", "key {key}") == no_seed
+    expect ask("ann", "key {key.upper_ascii()}") == "ok unlocked"
+    expect is_unlocked("ann") and not is_unlocked("bob")
+    expect ask("ann", "seed") == "error already-unlocked: this session needs no key"
+  })
+}
+
+test "a seed allows one attempt, and a new seed makes earlier ones invalid" with scenarios {
+  with_bench(() => {
+    start_extended("ann")
+    spent = next_key("ann")
+    expect ask("ann", "key oops") == "error wrong-key"
+    expect ask("ann", "key {spent}") == no_seed
+
+    replaced = next_key("ann")
+    _ = next_key("ann")
+    expect ask("ann", "key {replaced}") == "error wrong-key"
+
+    overtaken = next_key("ann")
+    start_extended("bob")
+    latest = next_key("bob")
+    expect ask("ann", "key {overtaken}") == no_seed
+    expect ask("bob", "key {latest}") == "ok unlocked"
+  })
+}
+
+type Ending = idle | new_session | default_session | reconnect
+
+fn end_session(tester: Str, ending: Ending) {
+  match ending {
+    :idle => wait(60s)
+    :new_session => start_extended(tester)
+    :default_session => expect ask(tester, "session default") == "ok session default"
+    :reconnect => close(tester)
+  }
+}
+
+test "a session's unlock and its seed end with it" with scenarios {
+  ending = each(Ending.all)
+  with_bench(() => {
+    unlock("ann")
+    end_session("ann", ending)
+    expect not is_unlocked("ann")
+
+    start_extended("ann")
+    key = next_key("ann")
+    end_session("ann", ending)
+    expect ask("ann", "key {key}") == if ending is :new_session { no_seed } else { not_extended }
+  })
+}
+
+test "the bench doesn't start without a good secret, and doesn't show a bad one" with scenarios {
+  given = each("", "0badc0de", "{secret_digits}0badc0de")
+  scenarios.run(main, autostart: false, settings: ["WORKSHOP_SECRET={given}"], () => {
+    result = run_command("--listen 127.0.0.1:8090")
+    expect result.exit_code == 2
+    expect result.stderr.contains("WORKSHOP_SECRET") and not result.stderr.contains("0badc0de")
   })
 }
 

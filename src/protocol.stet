@@ -1,6 +1,8 @@
 // The text of the line protocol. No reply repeats what a tester typed, since that may be a key.
+import ./access { Refusal }
 import ./ecu { Reply, Request, Status }
 import ./memory { Parameter }
+import ./seed_key { Key }
 
 pub type Command = blank | help | quit | request(Request)
 
@@ -21,6 +23,8 @@ pub fn parse(line: [u8]) -> Command fails BadLine {
     ["status"] => :request(:status)
     ["session", "default"] => :request(:start_session(:default))
     ["session", "extended"] => :request(:start_session(:extended))
+    ["seed"] => :request(:seed)
+    ["key", word] => :request(:key(Key.offered(word)))
     ["read", name] => :request(:read(parse_parameter(name)))
     else => fail BadLine.unknown_command
   }
@@ -35,14 +39,27 @@ pub fn format(reply: Reply) -> Text {
     :pong => "ok pong"
     :status(status) => format_status(status)
     :session_started(kind) => "ok session {kind.name}"
+    :seed(:granted(seed)) => "ok seed {seed.digits}"
+    :key(:unlocked) => "ok unlocked"
+    :key(:wrong) => "error wrong-key"
+    :seed(:refused(refusal)) | :key(:refused(refusal)) => format_refusal(refusal)
     :value(parameter, value) => "ok {parameter.label} {value}"
+  }
+}
+
+fn format_refusal(refusal: Refusal) -> Text {
+  match refusal {
+    :not_extended => "error not-extended: start an extended session first"
+    :already_unlocked => "error already-unlocked: this session needs no key"
+    :no_seed => "error no-seed: this session has no valid seed, so ask for a new one"
   }
 }
 
 fn format_status(status: Status) -> Text {
   session = match status.stage {
     :default => "session=default access=locked"
-    :locked => "session=extended access=locked"
+    :locked | :challenged(_) => "session=extended access=locked"
+    :unlocked => "session=extended access=unlocked"
   }
 
   "ok {session}"
@@ -51,6 +68,8 @@ fn format_status(status: Status) -> Text {
 const command_help = """
   # session extended  start a new extended session, which is locked
   # session default   go back to the default session
+  # seed              get a seed, which replaces every earlier one
+  # key KEY           unlock this session, with one attempt for each seed
   # status            show where this session stands
   # ping              keep this session alive
   # read NAME         show a calibration value

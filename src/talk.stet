@@ -6,6 +6,7 @@ import server/listener
 import ./access { Session }
 import ./ecu { Ecu, Reply, Request }
 import ./protocol
+import ./seed_key { Secret }
 
 const max_line_size = 1_024
 
@@ -20,7 +21,7 @@ pub fn listener_options(session_timeout: Duration) -> listener.Options {
   }
 }
 
-pub fn serve_tester(edit connection: listener.Connection) {
+pub fn serve_tester(edit connection: listener.Connection, secret: Secret) {
   var session = Session.new()
   send_line(edit connection, protocol.greeting)
   loop {
@@ -38,18 +39,18 @@ pub fn serve_tester(edit connection: listener.Connection) {
       :help => send_line(edit connection, protocol.help())
       :quit => return send_line(edit connection, "ok bye")
       :request(request) => {
-        reply = ask_ecu(edit session, request)
+        reply = ask_ecu(edit session, request, secret)
         send_line(edit connection, protocol.format(reply))
       }
     }
   }
 }
 
-fn ask_ecu(edit session: Session, request: Request) -> Reply {
+fn ask_ecu(edit session: Session, request: Request, secret: Secret) -> Reply {
   // A change may run more than once, so it works on a copy of the session.
   (reply, next_session) = shared_state.change(Bench, (unit, _) => {
     var draft = copy session
-    answer = unit.handle(edit draft, request, Clock.monotonic())
+    answer = unit.handle(edit draft, request, secret, Clock.monotonic())
     (answer, draft)
   })
 

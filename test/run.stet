@@ -18,8 +18,13 @@ fn main() {
   program = Env.get("PROGRAM") else panic("PROGRAM isn't set")
   port = settings.port("PORT") else panic("PORT isn't set")
   command = exec.any_program(program, ["--listen", "127.0.0.1:{port}"])
-  :started(server) = exec.start(command, exec.Start { output: :pipe, error: :inherit })
-    else panic("the server didn't start")
+  secret = exec.Variable { name: "WORKSHOP_SECRET", value: "000102030405060708090a0b0c0d0e0f" }
+  :started(server) = exec.start(command, exec.Start {
+    env: [secret],
+    output: :pipe,
+    error: :inherit,
+  }) else panic("the server didn't start")
+
   if Exec.stream(server, :output)?.next() is none { panic("the server didn't start") }
 
   var sockets = List<net.Conn>(), testers = List<listener.Connection>()
