@@ -1,5 +1,5 @@
 // Security access: each tester's session, and the gate that decides what it may do.
-import ./lockout { PositiveDuration }
+import ./lockout { Policy, PositiveDuration }
 import ./seed_key { Key, Secret, Seed }
 
 // Every stage but `default` is part of the extended session. `challenged` is locked too, and says
@@ -25,18 +25,36 @@ pub fn Session.start(edit self, kind: SessionKind) {
 
 pub type Refusal = not_extended | already_unlocked | no_seed
 
-pub type SeedAnswer = granted(Seed) | refused(Refusal)
-pub type KeyAnswer = unlocked | wrong | refused(Refusal)
+pub type SeedAnswer = granted(Seed) | locked_out(Penalty) | refused(Refusal)
+pub type KeyAnswer = unlocked | wrong(Penalty) | refused(Refusal)
 
 // What all sessions share. Only one seed is open at a time, so nobody can collect seeds on many
 // connections and try their keys during a lockout.
 pub type Gate {
   pub readonly idle_timeout: PositiveDuration,
+  pub readonly policy: Policy,
+  pub readonly failures: Size = 0,
+  pub readonly last_failure: MonotonicTime = MonotonicTime.distant_past(),
   pub readonly seeds_granted: Int = 0,   // also the number of the latest seed
   pub readonly open_seed: Seed? = none,  // the latest seed, until a key is tried for it
 }
 
-pub fn Gate.new(idle_timeout: PositiveDuration) -> Gate { Gate { idle_timeout } }
+pub fn Gate.new(idle_timeout: PositiveDuration, policy: Policy) -> Gate {
+  claim result.failures == 0 and result.open_seed is none
+
+  Gate { idle_timeout, policy }
+}
+
+// The count of wrong keys, and how much longer it holds up the next seed.
+pub data Penalty { failures: Size, wait: Duration }
+
+// This rounds up, so that a tester who waits that long isn't refused again.
+pub fn Penalty.wait_ms(self) -> Int { @wait.micros().ceil_div(1_000) }
+
+pub fn Gate.penalty(self, now: MonotonicTime) -> Penalty {
+  wait = max(@policy.delay(@failures) - (now - @last_failure), 0s)
+  Penalty { failures: @failures, wait }
+}
 
 // Brings a session up to date as a request arrives. No timer is needed, since a session that has
 // lapsed can do nothing before its next request.
@@ -45,9 +63,11 @@ pub fn Gate.resume(self, edit session: Session, now: MonotonicTime) {
   session.last_heard = now
 }
 
-pub fn Gate.request_seed(edit self, edit session: Session) -> SeedAnswer {
+pub fn Gate.request_seed(edit self, edit session: Session, now: MonotonicTime) -> SeedAnswer {
   if session.stage is :default { return :refused(:not_extended) }
   if session.stage is :unlocked { return :refused(:already_unlocked) }
+  penalty = @penalty(now)
+  if penalty.wait > 0s { return :locked_out(penalty) }
 
   seed = Seed.random()
   @seeds_granted += 1
@@ -56,7 +76,13 @@ pub fn Gate.request_seed(edit self, edit session: Session) -> SeedAnswer {
   :granted(seed)
 }
 
-pub fn Gate.try_key(edit self, edit session: Session, key: Key, secret: Secret) -> KeyAnswer {
+pub fn Gate.try_key(
+  edit self,
+  edit session: Session,
+  key: Key,
+  secret: Secret,
+  now: MonotonicTime,
+) -> KeyAnswer {
   if session.stage is :default { return :refused(:not_extended) }
   if session.stage is :unlocked { return :refused(:already_unlocked) }
   if session.stage != :challenged(@seeds_granted) { return :refused(:no_seed) }
@@ -64,9 +90,12 @@ pub fn Gate.try_key(edit self, edit session: Session, key: Key, secret: Secret) 
 
   if secret.key_for(seed).matches(key) {
     session.stage = :unlocked
+    @failures = 0
     :unlocked
   } else {
     session.stage = :locked
-    :wrong
+    @failures += 1
+    @last_failure = now
+    :wrong(@penalty(now))
   }
 }

@@ -1,11 +1,12 @@
 // The simulated engine control unit, which all testers share.
-import ./access { Gate, KeyAnswer, SeedAnswer, Session, SessionKind, Stage }
+import ./access { Gate, KeyAnswer, Penalty, SeedAnswer, Session, SessionKind, Stage }
+import ./lockout { doubled_delay }
 import ./memory { Memory, Parameter }
 import ./seed_key { Key, Secret }
 
 pub type Request = ping | status | start_session(SessionKind) | seed | key(Key) | read(Parameter)
 
-pub data Status { stage: Stage }
+pub data Status { stage: Stage, penalty: Penalty }
 
 pub type Reply =
   | pong
@@ -39,21 +40,23 @@ pub fn Ecu.handle(
     and request is :key(key)
     and before.open_seed is some(seed)
     and secret.key_for(seed).matches(key)
+  spec is_wrong_key = is_attempt and not is_right_key
+  spec has_waited = now - before.last_failure >= doubled_delay(before.policy, before.failures)
 
   // A session that was idle too long is back in the default session, until it starts another.
   claim if is_idle and request is not :start_session(:extended) { session.stage is :default }
-  claim session.last_heard == now and @gate.idle_timeout == before.idle_timeout
+  claim session.last_heard == now
+  claim @gate.idle_timeout == before.idle_timeout and @gate.policy == before.policy
   claim if request is :status { result is :status(shown) and shown.stage == stage }
 
   // The right key for the session's own seed unlocks it, and nothing else does.
   claim (result is :key(:unlocked)) == is_right_key
-  claim (result is :key(:wrong)) == (is_attempt and not is_right_key)
+  claim (result is :key(:wrong(_))) == is_wrong_key
   claim (session.stage is :unlocked)
     == (is_right_key or (stage is :unlocked and request is not :start_session(_)))
 
   // A new seed replaces the open one, and an attempt uses it up. Nothing else opens a seed, or
   // gives a session a seed's number.
-  claim (result is :seed(:granted(_))) == (request is :seed and stage is :locked | :challenged(_))
   claim if result is :seed(:granted(granted)) {
     @gate.seeds_granted == before.seeds_granted + 1
       and @gate.open_seed == granted
@@ -64,16 +67,30 @@ pub fn Ecu.handle(
       and (session.stage is not :challenged(_) or session.stage == stage)
   }
 
+  // Every wrong key is counted, and only the right key resets the count.
+  claim @gate.failures
+    == if is_right_key { 0 } else if is_wrong_key { before.failures + 1 } else { before.failures }
+  claim @gate.last_failure == if is_wrong_key { now } else { before.last_failure }
+
+  // A locked extended session gets a seed as soon as the wait is over, and no sooner.
+  claim (result is :seed(:granted(_)))
+    == (request is :seed and stage is :locked | :challenged(_) and has_waited)
+
+  // Nobody is shut out for longer than the ceiling, or for a first or second slip.
+  claim if result is :seed(:locked_out(_)) and now >= before.last_failure {
+    now - before.last_failure < before.policy.ceiling and before.failures >= 3
+  }
+
   @gate.resume(edit session, now)
   match request {
     :ping => :pong
-    :status => :status(Status { stage: session.stage })
+    :status => :status(Status { stage: session.stage, penalty: @gate.penalty(now) })
     :start_session(kind) => {
       session.start(kind)
       :session_started(kind)
     }
-    :seed => :seed(@gate.request_seed(edit session))
-    :key(key) => :key(@gate.try_key(edit session, key, secret))
+    :seed => :seed(@gate.request_seed(edit session, now))
+    :key(key) => :key(@gate.try_key(edit session, key, secret, now))
     :read(parameter) => :value(parameter, @memory.value(parameter))
   }
 }

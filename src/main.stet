@@ -5,7 +5,7 @@ import tasks
 import server/listener
 import ./access { Gate }
 import ./ecu { Ecu }
-import ./lockout { PositiveDuration }
+import ./lockout { Policy, PositiveDuration }
 import ./seed_key { Secret }
 import ./talk { Bench }
 
@@ -13,13 +13,15 @@ import ./talk { Bench }
 data Options is cli.Cli {
   listen: net.Address,                   // where testers connect
   idle_timeout: PositiveDuration = 60s,  // how long a session lasts without a request
+  first_delay: PositiveDuration = 10s,   // the wait for a seed after the third wrong key
+  max_delay: PositiveDuration = 10m,     // the ceiling at which that wait stops doubling
 }
 
 // The exit code is 2 for a bad option or setting, and 1 for any other failure.
 fn main() {
-  Options { listen: address, idle_timeout } = cli.read<Options>("bench-ecu")
+  Options { listen: address, idle_timeout, first_delay, max_delay } = cli.read<Options>("bench-ecu")
   secret = Secret.from_env()
-  gate = Gate.new(idle_timeout)
+  gate = Gate.new(idle_timeout, Policy { first_delay, ceiling: max_delay })
   with Bench = shared_state.new(Ecu.new(gate)) {
     has_listened = listener.serve(
       address.host,

@@ -1,6 +1,7 @@
 // These tests run the real main on a simulated network and clock.
 import codec
 import siphash
+import tasks
 import server/scenarios { checkpoint, close, run_command, send_sigterm, wait, write_bytes }
 
 const greeting = "ok bench ECU ready, type help for the commands\n"
@@ -8,9 +9,9 @@ const secret_digits = "000102030405060708090a0b0c0d0e0f"
 const no_seed = "error no-seed: this session has no valid seed, so ask for a new one"
 const not_extended = "error not-extended: start an extended session first"
 
-fn with_bench(scenario: fn()) {
+fn with_bench(options: [Str] = [], scenario: fn()) {
   settings: List<Str> = ["--listen", "127.0.0.1:8090", "WORKSHOP_SECRET={secret_digits}"]
-  scenarios.run(main, settings: settings, scenario)
+  scenarios.run(main, settings: settings + options, scenario)
 }
 
 // Sends a line on the tester's connection, which stays open, and returns the reply.
@@ -35,6 +36,12 @@ fn start_extended(tester: Str) {
 fn unlock(tester: Str) {
   start_extended(tester)
   expect ask(tester, "key {next_key(tester)}") == "ok unlocked"
+}
+
+fn send_wrong_key(tester: Str) -> Text {
+  start_extended(tester)
+  _ = next_key(tester)
+  ask(tester, "key 0000000000000000")
 }
 
 fn is_unlocked(tester: Str) -> Bool { ask(tester, "status").contains("access=unlocked") }
@@ -108,18 +115,72 @@ test "a seed allows one attempt, and a new seed makes earlier ones invalid" with
   with_bench(() => {
     start_extended("ann")
     spent = next_key("ann")
-    expect ask("ann", "key oops") == "error wrong-key"
+    expect ask("ann", "key oops") == "error wrong-key: failures=1 wait-ms=0"
     expect ask("ann", "key {spent}") == no_seed
 
     replaced = next_key("ann")
     _ = next_key("ann")
-    expect ask("ann", "key {replaced}") == "error wrong-key"
+    expect ask("ann", "key {replaced}") == "error wrong-key: failures=2 wait-ms=0"
 
     overtaken = next_key("ann")
     start_extended("bob")
     latest = next_key("bob")
     expect ask("ann", "key {overtaken}") == no_seed
     expect ask("bob", "key {latest}") == "ok unlocked"
+  })
+}
+
+test "the wait doubles from the third wrong key, and the right key resets it" with scenarios {
+  with_bench(["--first-delay", "2s", "--max-delay", "7s"], () => {
+    expect send_wrong_key("ann") == "error wrong-key: failures=1 wait-ms=0"
+    expect send_wrong_key("ann") == "error wrong-key: failures=2 wait-ms=0"
+    for at, delay in [2s, 4s, 7s, 7s] {
+      failures = at + 3
+      expect send_wrong_key("ann") == "error wrong-key: failures={failures} wait-ms={delay.ms()}"
+      wait(delay - 500ms)
+      expect ask("ann", "seed").starts_with("error locked-out: failures={failures} wait-ms=")
+      wait(500ms)
+    }
+
+    unlock("ann")
+    expect ask("ann", "status") == "ok session=extended access=unlocked failures=0 wait-ms=0"
+    expect send_wrong_key("ann") == "error wrong-key: failures=1 wait-ms=0"
+  })
+}
+
+test "no new session, connection or date escapes a lockout" with scenarios {
+  ending = each(Ending.all)
+  with_bench(["--first-delay", "5m"], () => {
+    for tester in ["ann", "bob", "ann"] { _ = send_wrong_key(tester) }
+    end_session("ann", ending)
+    scenarios.move_clock(24h)
+    start_extended("ann")
+    expect ask("ann", "seed").starts_with("error locked-out: failures=3 ")
+  })
+}
+
+test "testers who guess at the same time get three guesses between them" with scenarios {
+  with_bench(["--first-delay", "5m"], () => {
+    guesses = "session extended{"\nseed\nkey 0000000000000000".repeat(4)}"
+    replies = simulate(only: [], () => tasks.map_index(3, i => ask("tester-{i}", guesses)))
+    counted = replies.join("\n").count("error wrong-key")
+
+    // They may spoil each other's seeds, which leaves some of the three guesses unused.
+    expect 1 <= counted <= 3
+    for failures in counted + 1..=3 {
+      expect send_wrong_key("ann").contains("failures={failures} ")
+    }
+
+    start_extended("ann")
+    expect ask("ann", "seed").starts_with("error locked-out: failures=3 ")
+  })
+}
+
+test "a time of zero is refused" with scenarios {
+  option = each("--idle-timeout", "--first-delay", "--max-delay")
+  scenarios.run(main, autostart: false, settings: ["WORKSHOP_SECRET={secret_digits}"], () => {
+    result = run_command("--listen 127.0.0.1:8090 {option} 0s")
+    expect result.exit_code == 2 and result.stderr.contains(option)
   })
 }
 

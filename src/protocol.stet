@@ -1,5 +1,5 @@
 // The text of the line protocol. No reply repeats what a tester typed, since that may be a key.
-import ./access { Refusal }
+import ./access { Penalty, Refusal }
 import ./ecu { Reply, Request, Status }
 import ./memory { Parameter }
 import ./seed_key { Key }
@@ -40,8 +40,9 @@ pub fn format(reply: Reply) -> Text {
     :status(status) => format_status(status)
     :session_started(kind) => "ok session {kind.name}"
     :seed(:granted(seed)) => "ok seed {seed.digits}"
+    :seed(:locked_out(penalty)) => "error locked-out: {format_penalty(penalty)}"
     :key(:unlocked) => "ok unlocked"
-    :key(:wrong) => "error wrong-key"
+    :key(:wrong(penalty)) => "error wrong-key: {format_penalty(penalty)}"
     :seed(:refused(refusal)) | :key(:refused(refusal)) => format_refusal(refusal)
     :value(parameter, value) => "ok {parameter.label} {value}"
   }
@@ -62,7 +63,11 @@ fn format_status(status: Status) -> Text {
     :unlocked => "session=extended access=unlocked"
   }
 
-  "ok {session}"
+  "ok {session} {format_penalty(status.penalty)}"
+}
+
+fn format_penalty(penalty: Penalty) -> Text {
+  "failures={penalty.failures} wait-ms={penalty.wait_ms()}"
 }
 
 const command_help = """
@@ -70,7 +75,7 @@ const command_help = """
   # session default   go back to the default session
   # seed              get a seed, which replaces every earlier one
   # key KEY           unlock this session, with one attempt for each seed
-  # status            show where this session stands
+  # status            show this session, the wrong keys and the wait
   # ping              keep this session alive
   # read NAME         show a calibration value
   # quit              disconnect
