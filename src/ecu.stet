@@ -1,10 +1,18 @@
 // The simulated engine control unit, which all testers share.
 import ./access { Gate, KeyAnswer, Penalty, SeedAnswer, Session, SessionKind, Stage }
 import ./lockout { doubled_delay }
-import ./memory { Memory, Parameter }
+import ./memory { Memory, Parameter, Write, WriteAnswer }
 import ./seed_key { Key, Secret }
 
-pub type Request = ping | status | start_session(SessionKind) | seed | key(Key) | read(Parameter)
+pub type Request =
+  | ping
+  | status
+  | start_session(SessionKind)
+  | seed
+  | key(Key)
+  | read(Parameter)
+  | faults
+  | write(Write)
 
 pub data Status { stage: Stage, penalty: Penalty }
 
@@ -15,6 +23,9 @@ pub type Reply =
   | seed(SeedAnswer)
   | key(KeyAnswer)
   | value(Parameter, Int)
+  | faults(List<Text>)
+  | write(WriteAnswer)
+  | locked
 
 pub type Ecu { gate: Gate, memory: Memory }
 
@@ -48,6 +59,13 @@ pub fn Ecu.handle(
   claim session.last_heard == now
   claim @gate.idle_timeout == before.idle_timeout and @gate.policy == before.policy
   claim if request is :status { result is :status(shown) and shown.stage == stage }
+
+  // A write is carried out in an unlocked session, and no other. Nothing else changes the memory.
+  claim if request is :write(_) {
+    if stage is :unlocked { result is :write(_) } else { result is :locked }
+  }
+
+  claim identical(@memory, old @memory) or (request is :write(_) and stage is :unlocked)
 
   // The right key for the session's own seed unlocks it, and nothing else does.
   claim (result is :key(:unlocked)) == is_right_key
@@ -92,5 +110,7 @@ pub fn Ecu.handle(
     :seed => :seed(@gate.request_seed(edit session, now))
     :key(key) => :key(@gate.try_key(edit session, key, secret, now))
     :read(parameter) => :value(parameter, @memory.value(parameter))
+    :faults => :faults(@memory.faults)
+    :write(write) => if session.stage is :unlocked { :write(@memory.apply(write)) } else { :locked }
   }
 }

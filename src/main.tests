@@ -7,6 +7,7 @@ import server/scenarios { checkpoint, close, run_command, send_sigterm, wait, wr
 const greeting = "ok bench ECU ready, type help for the commands\n"
 const secret_digits = "000102030405060708090a0b0c0d0e0f"
 const no_seed = "error no-seed: this session has no valid seed, so ask for a new one"
+const locked = "error locked: unlock this session with a seed and its key first"
 const not_extended = "error not-extended: start an extended session first"
 
 fn with_bench(options: [Str] = [], scenario: fn()) {
@@ -184,6 +185,43 @@ test "a time of zero is refused" with scenarios {
   })
 }
 
+test "only an unlocked session writes, and everyone sees what it wrote" with scenarios {
+  with_bench(() => {
+    expect ask("ann", "write idle-speed 900") == locked
+    start_extended("ann")
+    expect ask("ann", "clear-faults") == locked
+    _ = next_key("ann")
+    unlock("bob")
+    expect ask("ann", "write idle-speed 900\nclear-faults") == "{locked}\n{locked}"
+    expect ask("ann", "read idle-speed\nfaults") == "ok idle-speed 800\nok faults P0117 P0171 P0301"
+
+    expect ask("bob", "write idle-speed 900") == "ok idle-speed 900"
+    expect ask("bob", "clear-faults") == "ok faults cleared"
+    expect ask("ann", "read idle-speed\nfaults") == "ok idle-speed 900\nok faults none"
+    expect ask("ann", "read rev-limit") == "ok rev-limit 6500"
+  })
+}
+
+test "a calibration value stays in its range" with scenarios {
+  with_bench(() => {
+    unlock("ann")
+    for value in [25, -25] {
+      expect ask("ann", "write fuel-trim {value}") == "ok fuel-trim {value}"
+    }
+
+    for value in [26, -26, Int.max_value()] {
+      expect ask("ann", "write fuel-trim {value}")
+        == "error out-of-range: fuel-trim is -25 to 25 percent"
+    }
+
+    for word in ["1.5", "lean", "99999999999999999999"] {
+      expect ask("ann", "write fuel-trim {word}").starts_with("error bad-value")
+    }
+
+    expect ask("ann", "read fuel-trim") == "ok fuel-trim -25"
+  })
+}
+
 type Ending = idle | new_session | default_session | reconnect
 
 fn end_session(tester: Str, ending: Ending) {
@@ -200,6 +238,7 @@ test "a session's unlock and its seed end with it" with scenarios {
   with_bench(() => {
     unlock("ann")
     end_session("ann", ending)
+    expect ask("ann", "clear-faults") == locked
     expect not is_unlocked("ann")
 
     start_extended("ann")

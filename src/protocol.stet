@@ -9,6 +9,7 @@ pub type Command = blank | help | quit | request(Request)
 pub table BadLine   | reply: Str {
   unknown_command   | "error unknown-command: type help for the commands"
   unknown_parameter | "error unknown-parameter: type help for the names"
+  bad_value         | "error bad-value: a value is a whole number, in the range that help shows"
 }
 
 pub const greeting = "ok bench ECU ready, type help for the commands"
@@ -26,6 +27,13 @@ pub fn parse(line: [u8]) -> Command fails BadLine {
     ["seed"] => :request(:seed)
     ["key", word] => :request(:key(Key.offered(word)))
     ["read", name] => :request(:read(parse_parameter(name)))
+    ["faults"] => :request(:faults)
+    ["write", name, digits] => {
+      parameter = parse_parameter(name)
+      value = digits.to_int() else fail BadLine.bad_value
+      :request(:write(:calibrate(parameter, value)))
+    }
+    ["clear-faults"] => :request(:write(:clear_faults))
     else => fail BadLine.unknown_command
   }
 }
@@ -44,8 +52,18 @@ pub fn format(reply: Reply) -> Text {
     :key(:unlocked) => "ok unlocked"
     :key(:wrong(penalty)) => "error wrong-key: {format_penalty(penalty)}"
     :seed(:refused(refusal)) | :key(:refused(refusal)) => format_refusal(refusal)
-    :value(parameter, value) => "ok {parameter.label} {value}"
+    :value(parameter, value) | :write(:calibrated(parameter, value)) =>
+      "ok {parameter.label} {value}"
+    :faults(codes) => "ok faults {if codes.is_empty() { "none" } else { codes.join(" ") }}"
+    :write(:faults_cleared) => "ok faults cleared"
+    :write(:out_of_range(parameter)) =>
+      "error out-of-range: {parameter.label} is {format_range(parameter)}"
+    :locked => "error locked: unlock this session with a seed and its key first"
   }
+}
+
+fn format_range(parameter: Parameter) -> Text {
+  "{parameter.low} to {parameter.high} {parameter.unit}"
 }
 
 fn format_refusal(refusal: Refusal) -> Text {
@@ -78,13 +96,14 @@ const command_help = """
   # status            show this session, the wrong keys and the wait
   # ping              keep this session alive
   # read NAME         show a calibration value
+  # write NAME VALUE  set a calibration value, if this session is unlocked
+  # faults            list the stored fault codes
+  # clear-faults      clear them, if this session is unlocked
   # quit              disconnect
   """
 
 pub fn help() -> Text {
-  parameters = Parameter.all.map(parameter => {
-    "#   {parameter.label.pad_end(16)}{parameter.low} to {parameter.high} {parameter.unit}"
-  })
-
+  parameters =
+    Parameter.all.map(parameter => "#   {parameter.label.pad_end(16)}{format_range(parameter)}")
   "{command_help}\n# NAME is one of:\n{parameters.join("\n")}\nok"
 }
