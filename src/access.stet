@@ -10,6 +10,7 @@ pub type Stage = default | locked | challenged(seed_number: Int) | unlocked
 pub type Session {
   pub readonly stage: Stage = :default,
   pub readonly last_heard: MonotonicTime = MonotonicTime.distant_past(),
+  pub readonly power_cycles: Int = 0,  // the gate's count at the last request
 }
 
 pub fn Session.new() -> Session { Session {} }
@@ -33,6 +34,7 @@ pub type KeyAnswer = unlocked | wrong(Penalty) | refused(Refusal)
 pub type Gate {
   pub readonly idle_timeout: PositiveDuration,
   pub readonly policy: Policy,
+  pub readonly power_cycles: Int = 0,
   pub readonly failures: Size = 0,
   pub readonly last_failure: MonotonicTime = MonotonicTime.distant_past(),
   pub readonly seeds_granted: Int = 0,   // also the number of the latest seed
@@ -59,8 +61,18 @@ pub fn Gate.penalty(self, now: MonotonicTime) -> Penalty {
 // Brings a session up to date as a request arrives. No timer is needed, since a session that has
 // lapsed can do nothing before its next request.
 pub fn Gate.resume(self, edit session: Session, now: MonotonicTime) {
-  if now - session.last_heard >= @idle_timeout { session.stage = :default }
+  is_idle = now - session.last_heard >= @idle_timeout
+  if is_idle or session.power_cycles != @power_cycles { session.stage = :default }
   session.last_heard = now
+  session.power_cycles = @power_cycles
+}
+
+// Every other session finds out at its next `resume`.
+pub fn Gate.cycle_power(edit self, edit session: Session) {
+  @power_cycles += 1
+  @failures = 0
+  @open_seed = none
+  session.stage = :default
 }
 
 pub fn Gate.request_seed(edit self, edit session: Session, now: MonotonicTime) -> SeedAnswer {

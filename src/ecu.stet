@@ -13,6 +13,7 @@ pub type Request =
   | read(Parameter)
   | faults
   | write(Write)
+  | power_cycle
 
 pub data Status { stage: Stage, penalty: Penalty }
 
@@ -26,6 +27,7 @@ pub type Reply =
   | faults(List<Text>)
   | write(WriteAnswer)
   | locked
+  | power_cycled
 
 pub type Ecu { gate: Gate, memory: Memory }
 
@@ -44,7 +46,8 @@ pub fn Ecu.handle(
   // How things really stood when the request arrived.
   spec before = old @gate
   spec is_idle = now - (old session).last_heard >= before.idle_timeout
-  spec stage = if is_idle { Stage.default } else { (old session).stage }
+  spec has_lapsed = is_idle or (old session).power_cycles != before.power_cycles
+  spec stage = if has_lapsed { Stage.default } else { (old session).stage }
   spec holds_open_seed = stage == :challenged(before.seeds_granted) and before.open_seed is not none
   spec is_attempt = request is :key(_) and holds_open_seed
   spec is_right_key = holds_open_seed
@@ -54,9 +57,11 @@ pub fn Ecu.handle(
   spec is_wrong_key = is_attempt and not is_right_key
   spec has_waited = now - before.last_failure >= doubled_delay(before.policy, before.failures)
 
-  // A session that was idle too long is back in the default session, until it starts another.
-  claim if is_idle and request is not :start_session(:extended) { session.stage is :default }
-  claim session.last_heard == now
+  // After too long idle, or anyone's power cycle, a tester is back in the default session.
+  claim if has_lapsed and request is not :start_session(:extended) { session.stage is :default }
+  claim if request is :power_cycle { session.stage is :default }
+  claim session.last_heard == now and session.power_cycles == before.power_cycles
+  claim @gate.power_cycles == before.power_cycles + if request is :power_cycle { 1 } else { 0 }
   claim @gate.idle_timeout == before.idle_timeout and @gate.policy == before.policy
   claim if request is :status { result is :status(shown) and shown.stage == stage }
 
@@ -71,7 +76,7 @@ pub fn Ecu.handle(
   claim (result is :key(:unlocked)) == is_right_key
   claim (result is :key(:wrong(_))) == is_wrong_key
   claim (session.stage is :unlocked)
-    == (is_right_key or (stage is :unlocked and request is not :start_session(_)))
+    == (is_right_key or (stage is :unlocked and request is not :start_session(_) | :power_cycle))
 
   // A new seed replaces the open one, and an attempt uses it up. Nothing else opens a seed, or
   // gives a session a seed's number.
@@ -81,13 +86,21 @@ pub fn Ecu.handle(
       and session.stage == :challenged(@gate.seeds_granted)
   } else {
     @gate.seeds_granted == before.seeds_granted
-      and @gate.open_seed == (if is_attempt { none } else { before.open_seed })
+      and @gate.open_seed
+        == (if is_attempt or request is :power_cycle { none } else { before.open_seed })
       and (session.stage is not :challenged(_) or session.stage == stage)
   }
 
-  // Every wrong key is counted, and only the right key resets the count.
+  // Every wrong key is counted, and only the right key or a power cycle resets the count.
   claim @gate.failures
-    == if is_right_key { 0 } else if is_wrong_key { before.failures + 1 } else { before.failures }
+    == if is_right_key or request is :power_cycle {
+      0
+    } else if is_wrong_key {
+      before.failures + 1
+    } else {
+      before.failures
+    }
+
   claim @gate.last_failure == if is_wrong_key { now } else { before.last_failure }
 
   // A locked extended session gets a seed as soon as the wait is over, and no sooner.
@@ -112,5 +125,9 @@ pub fn Ecu.handle(
     :read(parameter) => :value(parameter, @memory.value(parameter))
     :faults => :faults(@memory.faults)
     :write(write) => if session.stage is :unlocked { :write(@memory.apply(write)) } else { :locked }
+    :power_cycle => {
+      @gate.cycle_power(edit session)
+      :power_cycled
+    }
   }
 }

@@ -150,7 +150,7 @@ test "the wait doubles from the third wrong key, and the right key resets it" wi
 }
 
 test "no new session, connection or date escapes a lockout" with scenarios {
-  ending = each(Ending.all)
+  ending = each(Ending.idle, Ending.new_session, Ending.default_session, Ending.reconnect)
   with_bench(["--first-delay", "5m"], () => {
     for tester in ["ann", "bob", "ann"] { _ = send_wrong_key(tester) }
     end_session("ann", ending)
@@ -222,7 +222,30 @@ test "a calibration value stays in its range" with scenarios {
   })
 }
 
-type Ending = idle | new_session | default_session | reconnect
+test "a power cycle ends a lockout, and keeps what was written" with scenarios {
+  with_bench(() => {
+    unlock("ann")
+    _ = ask("ann", "write fan-start 100\nclear-faults")
+    for _ in 0..3 { _ = send_wrong_key("bob") }
+
+    expect ask("bob", "power-cycle") == "ok power cycled"
+    expect ask("ann", "status") == "ok session=default access=locked failures=0 wait-ms=0"
+    expect ask("ann", "read fan-start\nfaults") == "ok fan-start 100\nok faults none"
+    unlock("bob")
+  })
+}
+
+test "a web page can't send commands" with scenarios {
+  path = each("/", "/{"a".repeat(5_000)}")
+  with_bench(() => {
+    unlock("ann")
+    post = "POST {path} HTTP/1.1\r\nHost: bench\r\nContent-Length: 13\r\n\r\n\npower-cycle\n"
+    expect write_bytes("browser", post, 1s).is_closed()
+    expect is_unlocked("ann")
+  })
+}
+
+type Ending = idle | new_session | default_session | reconnect | own_power_cycle | other_power_cycle
 
 fn end_session(tester: Str, ending: Ending) {
   match ending {
@@ -230,6 +253,8 @@ fn end_session(tester: Str, ending: Ending) {
     :new_session => start_extended(tester)
     :default_session => expect ask(tester, "session default") == "ok session default"
     :reconnect => close(tester)
+    :own_power_cycle => expect ask(tester, "power-cycle") == "ok power cycled"
+    :other_power_cycle => expect ask("passer-by", "power-cycle") == "ok power cycled"
   }
 }
 

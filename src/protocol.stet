@@ -34,6 +34,7 @@ pub fn parse(line: [u8]) -> Command fails BadLine {
       :request(:write(:calibrate(parameter, value)))
     }
     ["clear-faults"] => :request(:write(:clear_faults))
+    ["power-cycle"] => :request(:power_cycle)
     else => fail BadLine.unknown_command
   }
 }
@@ -59,6 +60,7 @@ pub fn format(reply: Reply) -> Text {
     :write(:out_of_range(parameter)) =>
       "error out-of-range: {parameter.label} is {format_range(parameter)}"
     :locked => "error locked: unlock this session with a seed and its key first"
+    :power_cycled => "ok power cycled"
   }
 }
 
@@ -99,6 +101,7 @@ const command_help = """
   # write NAME VALUE  set a calibration value, if this session is unlocked
   # faults            list the stored fault codes
   # clear-faults      clear them, if this session is unlocked
+  # power-cycle       end every session, and reset the count of wrong keys
   # quit              disconnect
   """
 
