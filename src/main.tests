@@ -245,6 +245,43 @@ test "a web page can't send commands" with scenarios {
   })
 }
 
+test "unlock attempts, lockouts and power cycles are logged" with scenarios {
+  with_bench(() => {
+    since = checkpoint()
+    _ = ask("ann", "session extended\n{"seed\nkey 00\n".repeat(4)}power-cycle")
+    unlock("ann")
+    expect since.log_lines() == [
+      `warn: wrong key tester="127.0.0.1" failures=1`,
+      `warn: wrong key tester="127.0.0.1" failures=2`,
+      `warn: wrong key tester="127.0.0.1" failures=3`,
+      `warn: lockout started tester="127.0.0.1" failures=3 wait_ms=10000`,
+      `warn: seed refused in lockout tester="127.0.0.1" failures=3 wait_ms=10000`,
+      `warn: key refused tester="127.0.0.1" reason="no_seed"`,
+      `info: power cycled tester="127.0.0.1"`,
+      `info: unlocked tester="127.0.0.1"`,
+    ]
+  })
+}
+
+test "no key and no secret is sent or logged, wherever a tester types it" with scenarios {
+  with_bench(() => {
+    since = checkpoint()
+    start_extended("ann")
+    var keys: List<Text> = [secret_digits], replies = ""
+    for before in [
+      "", "key x", "key 0 ", "read ", "write ", "write fuel-trim ", "session ", "key ",
+    ] {
+      key = next_key("ann")
+      keys.push(key)
+      replies.add(ask("ann", "status\n{before}{key}\n{secret_digits}"))
+    }
+
+    expect is_unlocked("ann")
+    everything = "{replies}{since.output()}{since.log_lines().join("\n")}".lower_ascii()
+    for key in keys { expect not everything.contains(key) }
+  })
+}
+
 type Ending = idle | new_session | default_session | reconnect | own_power_cycle | other_power_cycle
 
 fn end_session(tester: Str, ending: Ending) {

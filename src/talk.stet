@@ -4,6 +4,7 @@ import shared_state { SharedState }
 import tasks
 import server/listener
 import ./access { Session }
+import ./audit
 import ./ecu { Ecu, Reply, Request }
 import ./protocol
 import ./seed_key { Secret }
@@ -22,6 +23,7 @@ pub fn listener_options(session_timeout: Duration) -> listener.Options {
 }
 
 pub fn serve_tester(edit connection: listener.Connection, secret: Secret) {
+  address = connection.address()
   var session = Session.new()
   send_line(edit connection, protocol.greeting)
   loop {
@@ -40,6 +42,7 @@ pub fn serve_tester(edit connection: listener.Connection, secret: Secret) {
       :quit => return send_line(edit connection, "ok bye")
       :request(request) => {
         reply = ask_ecu(edit session, request, secret)
+        audit.log_reply(address, reply)  // This comes first, since sending may end the connection.
         send_line(edit connection, protocol.format(reply))
       }
     }
