@@ -1,0 +1,156 @@
+// Compares the control unit, from the lines that come in to those that go out, with a plain model
+// of the spec. Times are a few whole seconds, so that steps often land exactly on a limit.
+import codec
+import siphash
+import ./lockout { Policy }
+import ./protocol
+
+const secret_bytes: [u8; 16] = [7; 16]
+
+type Tester = Int where 0 <= it < 3
+type Seconds = Int where 1 <= it <= 6
+type Action = extended | default | seed | own_key | wrong_key | write | power_cycle
+type Step = act(Tester, Action) | unlock(Tester) | guess(Tester) | pause(Seconds)
+
+data ModelSession { is_extended: Bool = false, is_unlocked: Bool = false, idle_seconds: Int = 0 }
+
+// Sessions last 6 s, and the wait runs from 2 s to a ceiling of 7 s.
+data Model {
+  sessions: List<ModelSession> = List.filled(3, ModelSession {}),
+  seed_owner: Tester? = none,
+  failures: Int = 0,
+  wait_seconds: Int = 0,
+}
+
+fn Model.end_session(edit self, tester: Tester) {
+  @sessions[tester] = ModelSession {}
+  if @seed_owner == tester { @seed_owner = none }
+}
+
+fn Model.pause(edit self, seconds: Seconds) {
+  @wait_seconds = max(@wait_seconds - seconds, 0)
+  for tester in 0..3 {
+    @sessions[tester].idle_seconds += seconds
+    if @sessions[tester].idle_seconds >= 6 { @end_session(tester) }
+  }
+}
+
+fn Model.penalty(self) -> Text { "failures={@failures} wait-ms={@wait_seconds * 1_000}" }
+
+// Returns how the reply has to begin.
+fn Model.act(edit self, tester: Tester, action: Action) -> Text {
+  @sessions[tester].idle_seconds = 0
+  match action {
+    :extended | :default => {
+      @end_session(tester)
+      @sessions[tester].is_extended = action is :extended
+      "ok session {action.name}"
+    }
+    :write => if @sessions[tester].is_unlocked { "ok faults cleared" } else { "error locked:" }
+    :power_cycle => {
+      self = Model {}
+      "ok power cycled"
+    }
+    _ if not @sessions[tester].is_extended => "error not-extended:"
+    _ if @sessions[tester].is_unlocked => "error already-unlocked:"
+    :seed if @wait_seconds > 0 => "error locked-out: {@penalty()}"
+    :seed => {
+      @seed_owner = tester
+      "ok seed "
+    }
+    _ if @seed_owner != tester => "error no-seed:"
+    :own_key => {
+      @seed_owner = none
+      @failures = 0
+      @sessions[tester].is_unlocked = true
+      "ok unlocked"
+    }
+    :wrong_key => {
+      @seed_owner = none
+      @failures += 1
+      @wait_seconds = match @failures {
+        1 | 2 => 0
+        3 => 2
+        4 => 4
+        else => 7
+      }
+
+      "error wrong-key: {@penalty()}"
+    }
+  }
+}
+
+// The real control unit, with each tester's session and the key for the last seed that it got.
+type Rig { unit: Ecu, sessions: List<Session>, keys: List<Text>, now: MonotonicTime }
+
+fn Rig.new() -> Rig {
+  Rig {
+    unit: Ecu.new(Gate.new(6s, Policy { first_delay: 2s, ceiling: 7s })),
+    sessions: List.filled(3, Session.new()),
+    keys: ["none", "none", "none"],
+    now: Clock.monotonic(),
+  }
+}
+
+fn Rig.act(edit self, tester: Tester, action: Action) -> Text {
+  line: Text = match action {
+    :extended | :default => "session {action.name}"
+    :seed => "seed"
+    :own_key => "key {@keys[tester]}"
+    :wrong_key => "key wrong"
+    :write => "clear-faults"
+    :power_cycle => "power-cycle"
+  }
+
+  :request(request) = protocol.parse(line) else panic("not a request")
+  secret = Secret.from_hex(codec.hex(secret_bytes)) else panic("not a secret")
+  reply = protocol.format(@unit.handle(edit @sessions[tester], request, secret, @now))
+  if reply.strip_prefix("ok seed ") is some(seed) {
+    @keys[tester] = codec.hex(siphash.siphash(secret_bytes, seed).le_bytes())
+  }
+
+  reply
+}
+
+fn compare(edit rig: Rig, edit model: Model, tester: Tester, actions: [Action]) {
+  for action in actions {
+    expected = model.act(tester, action)
+    expect rig.act(tester, action).first_bytes(expected.size) == expected
+  }
+}
+
+test "three testers get the replies that the model gives" (steps: List<Step>) {
+  var rig = Rig.new(), model = Model {}
+  for step in steps {
+    match step {
+      :act(tester, action) => compare(edit rig, edit model, tester, [action])
+      :unlock(tester) => compare(edit rig, edit model, tester, [:extended, :seed, :own_key])
+      :guess(tester) => compare(edit rig, edit model, tester, [:extended, :seed, :wrong_key])
+      :pause(seconds) => {
+        rig.now += seconds * 1s
+        model.pause(seconds)
+      }
+    }
+  }
+}
+
+test "a long run of wrong keys stays at the ceiling, and each wait ends exactly on time" {
+  var rig = Rig.new(), model = Model {}
+  for _ in 0..1_000 {
+    compare(edit rig, edit model, 0, [:extended, :seed, :wrong_key])
+    rig.now += 1s
+    model.pause(1)
+  }
+
+  expect model.failures > 100
+}
+
+test "a wait of less than a millisecond isn't shown as none" {
+  var rig = Rig.new(), model = Model {}
+  for _ in 0..3 {
+    compare(edit rig, edit model, 0, [:extended, :seed, :wrong_key])
+  }
+
+  rig.now += 2s - 1us
+  expect rig.act(0, :seed) == "error locked-out: failures=3 wait-ms=1"
+}
