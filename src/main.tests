@@ -160,20 +160,24 @@ test "no new session, connection or date escapes a lockout" with scenarios {
   })
 }
 
+// Guesses until it's locked out, and returns the replies to its keys.
+fn guess_until_locked_out(tester: Str) -> List<Text> {
+  start_extended(tester)
+  var replies = List<Text>()
+  while ask(tester, "seed").starts_with("ok seed ") { replies.push(ask(tester, "key 00")) }
+  expect ask(tester, "seed").starts_with("error locked-out: failures=3 ")
+  replies
+}
+
 test "testers who guess at the same time get three guesses between them" with scenarios {
   with_bench(["--first-delay", "5m"], () => {
-    guesses = "session extended{"\nseed\nkey 0000000000000000".repeat(4)}"
-    replies = simulate(only: [], () => tasks.map_index(3, i => ask("tester-{i}", guesses)))
-    counted = replies.join("\n").count("error wrong-key")
-
-    // They may spoil each other's seeds, which leaves some of the three guesses unused.
-    expect 1 <= counted <= 3
-    for failures in counted + 1..=3 {
-      expect send_wrong_key("ann").contains("failures={failures} ")
-    }
-
-    start_extended("ann")
-    expect ask("ann", "seed").starts_with("error locked-out: failures=3 ")
+    replies =
+      simulate(only: [], () => tasks.map_index(4, i => guess_until_locked_out("tester-{i}")))
+    expect replies.flat_map(own => own.filter(reply => reply != no_seed)).sorted() == [
+      "error wrong-key: failures=1 wait-ms=0",
+      "error wrong-key: failures=2 wait-ms=0",
+      "error wrong-key: failures=3 wait-ms=300000",
+    ]
   })
 }
 
