@@ -1,40 +1,69 @@
-// Tries the built server, for what a simulation can't show: real sockets and many testers.
+// Tries the built server, for what a simulation can't show: real sockets, real seeds and load.
 // It runs with the program's path in PROGRAM and a free port in PORT.
+import codec
 import exec
 import net
 import settings
-import server/listener
+import siphash
+import server/listener { Connection }
 
+const secret_bytes: [u8; 16] = [0x5a; 16]
 const tester_count = 200
+const seeds_per_tester = 500
 
-fn read_line(edit tester: listener.Connection) -> Text { tester.read_line(1_024).utf8_lossy() }
+// Reads a reply that has to begin with `start`, and returns the rest of it.
+fn read_reply(edit tester: Connection, start: Str) -> Text {
+  line = tester.read_line(1_024).utf8_lossy()
+  line.strip_prefix(start) else panic("expected {start}, but got {line}")
+}
 
-fn expect_line(edit tester: listener.Connection, expected: Str) {
-  line = read_line(edit tester)
-  if line != expected { panic("expected {expected}, but got {line}") }
+fn exchange(edit tester: Connection, line: Str, start: Str) {
+  tester.send("{line}\n")
+  _ = read_reply(edit tester, start)
+}
+
+fn unlock_and_write(edit tester: Connection) {
+  exchange(edit tester, "session extended", "ok session extended")
+  exchange(edit tester, "write idle-speed 900", "error locked:")
+  tester.send("seed\n")
+  seed = read_reply(edit tester, "ok seed ")
+  key = codec.hex(siphash.siphash(secret_bytes, seed).le_bytes())
+  exchange(edit tester, "key {key}".pad_end(1_024), "ok unlocked")  // the longest line allowed
+  exchange(edit tester, "write idle-speed 900", "ok idle-speed 900")
+}
+
+fn check_seeds_differ(edit testers: [Connection]) {
+  for edit tester in testers {
+    tester.send("session extended\n{"seed\n".repeat(seeds_per_tester)}")
+    tester.flush()
+  }
+
+  var seeds = Set<Text>()
+  for edit tester in testers {
+    _ = read_reply(edit tester, "ok session extended")
+    for _ in 0..seeds_per_tester {
+      if not seeds.add(read_reply(edit tester, "ok seed ")) { panic("a seed was repeated") }
+    }
+  }
 }
 
 fn main() {
   program = Env.get("PROGRAM") else panic("PROGRAM isn't set")
   port = settings.port("PORT") else panic("PORT isn't set")
-  command = exec.any_program(program, ["--listen", "127.0.0.1:{port}"])
-  secret = exec.Variable { name: "WORKSHOP_SECRET", value: "000102030405060708090a0b0c0d0e0f" }
-  :started(server) = exec.start(command, exec.Start {
-    env: [secret],
-    output: :pipe,
-    error: :inherit,
-  }) else panic("the server didn't start")
-
+  command = exec.any_program(program, ["--listen", "127.0.0.1:{port}", "--idle-timeout", "10m"])
+  secret = exec.Variable { name: "WORKSHOP_SECRET", value: codec.hex(secret_bytes) }
+  start = exec.Start { env: [secret], output: :pipe, error: :inherit }
+  :started(server) = exec.start(command, start) else panic("the server didn't start")
   if Exec.stream(server, :output)?.next() is none { panic("the server didn't start") }
 
-  var sockets = List<net.Conn>(), testers = List<listener.Connection>()
+  var sockets = List<net.Conn>(), testers = List<Connection>()
   for _ in 0..tester_count { sockets.push(net.connect("127.0.0.1", port)) }
   for socket in sockets { testers.push(listener.wrap_outgoing(socket.id(), 30s)) }
-  for edit tester in testers {
-    expect_line(edit tester, "ok bench ECU ready, type help for the commands")
-    tester.send("read idle-speed\n")
-    expect_line(edit tester, "ok idle-speed 800")
-  }
+  for edit tester in testers { _ = read_reply(edit tester, "ok bench ECU ready") }
+
+  check_seeds_differ(edit testers)
+  unlock_and_write(edit testers[0])
+  exchange(edit testers[1], "read idle-speed", "ok idle-speed 900")
 
   if exec.stop(server, :term, 10s) is not :exited(0) { panic("the server didn't stop cleanly") }
 }
