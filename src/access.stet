@@ -13,7 +13,11 @@ pub type Session {
   pub readonly power_cycles: Int = 0,  // the gate's count at the last request
 }
 
-pub fn Session.new() -> Session { Session {} }
+pub fn Session.new() -> Session {
+  claim result.stage is :default
+
+  Session {}
+}
 
 pub type SessionKind = default | extended
 
