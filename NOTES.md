@@ -11,3 +11,15 @@
 4. From the third wrong key on, nobody gets a seed until the wait is over. Only the right key or a power cycle resets the count.
 5. The wait doubles with each further wrong key. It never shrinks as the count grows, and never exceeds the ceiling.
 6. A session that stays idle too long falls back to the default session and locks again.
+
+## Other rules
+- A power cycle also ends a wait that's running. Calibration values and fault codes survive it.
+- Nothing is saved. Restarting the server brings back the factory's values, three stored fault codes and a count of 0.
+- A seed belongs to the session that asked for it, and ends with that session.
+- Any one word after `key` uses up the seed, and counts as a wrong key unless it's right. A key that's sent without a valid seed isn't compared or counted.
+- The wait runs from the wrong key. Asking for a seed during it doesn't extend it, and a session that's already unlocked stays so.
+- If the ceiling is below the first delay, every wait is the ceiling.
+- A session lapses as soon as it has been idle for the whole timeout, with no notice. Any request keeps it alive, even a refused one, but `help`, a blank line and a line that can't be understood don't.
+- A connection is closed once it has been silent for an hour more than the idle timeout, or if a line has over 1,024 bytes. A line that can't be understood leaves it open.
+- Commands and keys may be in either case, and a blank line gets no reply.
+- The log names a tester by IP address. It has each key's outcome, each lockout, each seed refused during one, and each power cycle.
