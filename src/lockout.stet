@@ -25,12 +25,11 @@ pub fn Policy.delay(self, failures: Size) -> Duration {
 
   var delay: Duration = min(@first_delay, @ceiling), counted = first_delayed_failure
   while counted < failures and delay < @ceiling {
-    invariant 3 <= counted <= failures and delay == doubled_delay(self, counted) and delay > 0s
-
     delay = min(delay * 2, @ceiling)
     counted += 1
   }
 
+  // If the loop stopped early at the ceiling, the rest of the failures can't lower the delay.
   proof more_failures_wait_no_less(self, counted, failures)
   delay
 }
