@@ -56,6 +56,41 @@ pub fn Ecu.handle(
     and secret.key_for(seed).matches(key)
   spec is_wrong_key = is_attempt and not is_right_key
   spec has_waited = now - before.last_failure >= doubled_delay(before.policy, before.failures)
+  spec is_seed_due = request is :seed and stage is :locked | :challenged(_) and has_waited
+
+  // Where each request leaves the session. A new session has no seed and no unlock.
+  claim session.stage == match request {
+    :start_session(:default) | :power_cycle => Stage.default
+    :start_session(:extended) => Stage.locked
+    :seed if is_seed_due => Stage.challenged(@gate.seeds_granted)
+    :key(_) if is_right_key => Stage.unlocked
+    :key(_) if is_wrong_key => Stage.locked
+    else => stage
+  }
+
+  // Nobody gets into the extended session without asking, or is put out of it without a cause.
+  claim if stage is :default and request is not :start_session(:extended) {
+    session.stage is :default
+  }
+
+  claim if stage is not :default and request is not :start_session(:default) | :power_cycle {
+    session.stage is not :default
+  }
+
+  // A reply says what really happened to the session, or what really stood in its way.
+  claim every kind: SessionKind {
+    (result is :session_started(shown) and shown == kind)
+      == (request is :start_session(asked) and asked == kind)
+  }
+
+  claim (result is :power_cycled) == (request is :power_cycle)
+  claim if result is :seed(:refused(refusal)) | :key(:refused(refusal)) {
+    match refusal {
+      :not_extended => stage is :default
+      :already_unlocked => stage is :unlocked
+      :no_seed => request is :key(_) and stage is :locked | :challenged(_) and not holds_open_seed
+    }
+  }
 
   // After too long idle, or anyone's power cycle, a tester is back in the default session.
   claim if has_lapsed and request is not :start_session(:extended) { session.stage is :default }
@@ -104,8 +139,7 @@ pub fn Ecu.handle(
   claim @gate.last_failure == if is_wrong_key { now } else { before.last_failure }
 
   // A locked extended session gets a seed as soon as the wait is over, and no sooner.
-  claim (result is :seed(:granted(_)))
-    == (request is :seed and stage is :locked | :challenged(_) and has_waited)
+  claim (result is :seed(:granted(_))) == is_seed_due
 
   // Nobody is shut out for longer than the ceiling, or for a first or second slip.
   claim if result is :seed(:locked_out(_)) and now >= before.last_failure {

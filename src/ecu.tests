@@ -9,7 +9,7 @@ const secret_bytes: [u8; 16] = [7; 16]
 
 type Tester = Int where 0 <= it < 3
 type Seconds = Int where 1 <= it <= 6
-type Action = extended | default | seed | own_key | wrong_key | write | power_cycle
+type Action = extended | default | seed | own_key | wrong_key | write | power_cycle | ping | status
 type Step = act(Tester, Action) | unlock(Tester) | guess(Tester) | pause(Seconds)
 
 data ModelSession { is_extended: Bool = false, is_unlocked: Bool = false, idle_seconds: Int = 0 }
@@ -50,6 +50,12 @@ fn Model.act(edit self, tester: Tester, action: Action) -> Text {
     :power_cycle => {
       self = Model {}
       "ok power cycled"
+    }
+    :ping => "ok pong"
+    :status => {
+      kind = if @sessions[tester].is_extended { "extended" } else { "default" }
+      access = if @sessions[tester].is_unlocked { "unlocked" } else { "locked" }
+      "ok session={kind} access={access} {@penalty()}"
     }
     _ if not @sessions[tester].is_extended => "error not-extended:"
     _ if @sessions[tester].is_unlocked => "error already-unlocked:"
@@ -95,7 +101,7 @@ fn Rig.new() -> Rig {
 fn Rig.act(edit self, tester: Tester, action: Action) -> Text {
   line: Text = match action {
     :extended | :default => "session {action.name}"
-    :seed => "seed"
+    :seed | :ping | :status => "{action.name}"
     :own_key => "key {@keys[tester]}"
     :wrong_key => "key wrong"
     :write => "clear-faults"
@@ -132,6 +138,16 @@ test "three testers get the replies that the model gives" (steps: List<Step>) {
       }
     }
   }
+}
+
+test "any two requests at any stage leave a session where the model does" {
+  var rig = Rig.new(), model = Model {}
+  way_in: [Action] = [:extended, :seed, :own_key]
+  compare(edit rig, edit model, 0, way_in[..each(0..=3)])
+  compare(edit rig, edit model, 0, [each(Action.all), each(Action.all)])
+
+  // `status` doesn't show whether the session still has its seed, but the reply to its key does.
+  compare(edit rig, edit model, 0, [:status, :own_key, :write])
 }
 
 test "a long run of wrong keys stays at the ceiling, and each wait ends exactly on time" {
