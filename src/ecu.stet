@@ -1,7 +1,7 @@
 // The simulated engine control unit, which all testers share.
 import ./access { Gate, KeyAnswer, Penalty, SeedAnswer, Session, SessionKind, Stage }
 import ./lockout { doubled_delay }
-import ./memory { Memory, Parameter, Write, WriteAnswer }
+import ./memory { Memory, Parameter, Write, WriteAnswer, is_carried_out }
 import ./seed_key { Key, Secret }
 
 pub type Request =
@@ -101,11 +101,22 @@ pub fn Ecu.handle(
   claim if request is :status { result is :status(shown) and shown.stage == stage }
 
   // A write is carried out in an unlocked session, and no other. Nothing else changes the memory.
-  claim if request is :write(_) {
-    if stage is :unlocked { result is :write(_) } else { result is :locked }
+  claim if request is :write(write) {
+    if stage is :unlocked {
+      result is :write(answer) and is_carried_out(write, old @memory, @memory, answer)
+    } else {
+      result is :locked
+    }
   }
 
   claim identical(@memory, old @memory) or (request is :write(_) and stage is :unlocked)
+
+  // Nothing changes behind a tester's back: only a reply that reports a write comes with one.
+  claim identical(@memory, old @memory) or result is :write(:calibrated(_, _) | :faults_cleared)
+
+  // Anyone, at any stage, reads what's stored.
+  claim if request is :read(parameter) { result == :value(parameter, @memory.value(parameter)) }
+  claim if request is :faults { result is :faults(codes) and codes == @memory.faults }
 
   // The right key for the session's own seed unlocks it, and nothing else does.
   claim (result is :key(:unlocked)) == is_right_key

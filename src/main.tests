@@ -226,6 +226,41 @@ test "a calibration value stays in its range" with scenarios {
   })
 }
 
+// The names, ranges and factory values are written out here, so that a slip in the table is
+// noticed.
+data Calibration { name: Str, low: Int, high: Int, factory: Int }
+
+const calibrations: List<Calibration> = [
+  Calibration { name: "idle-speed", low: 600, high: 1_200, factory: 800 },
+  Calibration { name: "rev-limit", low: 4_000, high: 7_500, factory: 6_500 },
+  Calibration { name: "fuel-trim", low: -25, high: 25, factory: 0 },
+  Calibration { name: "fan-start", low: 85, high: 115, factory: 96 },
+]
+
+// Expects that the unit is as it left the factory, except that `name` has `value`.
+fn expect_only_change(name: Str, value: Int) {
+  for calibration in calibrations {
+    expected = if calibration.name == name { value } else { calibration.factory }
+    expect ask("reader", "read {calibration.name}") == "ok {calibration.name} {expected}"
+  }
+
+  expect ask("reader", "faults") == "ok faults P0117 P0171 P0301"
+}
+
+test "a write changes its own value alone, and a refused one changes nothing" with scenarios {
+  Calibration { name, low, high, .. } = calibrations[each(0..calibrations.size)]
+  with_bench(() => {
+    unlock("ann")
+    for (accepted, refused) in [(low, high + 1), (high, low - 1)] {
+      expect ask("ann", "write {name} {accepted}") == "ok {name} {accepted}"
+      expect_only_change(name, accepted)
+      expect ask("ann", "write {name} {refused}")
+        .starts_with("error out-of-range: {name} is {low} to {high} ")
+      expect_only_change(name, accepted)
+    }
+  })
+}
+
 test "a power cycle ends a lockout, and keeps what was written" with scenarios {
   with_bench(() => {
     unlock("ann")
