@@ -1,5 +1,5 @@
 // Security access: each tester's session, and the gate that decides what it may do.
-import ./lockout { Policy, PositiveDuration }
+import ./lockout { Policy, PositiveDuration, doubled_delay }
 import ./seed_key { Key, Secret, Seed }
 
 // Every stage but `default` is part of the extended session. `challenged` is locked too, and says
@@ -55,7 +55,16 @@ pub fn Gate.new(idle_timeout: PositiveDuration, policy: Policy) -> Gate {
 pub data Penalty { failures: Size, wait: Duration }
 
 // This rounds up, so that a tester who waits that long isn't refused again.
-pub fn Penalty.wait_ms(self) -> Int { @wait.micros().ceil_div(1_000) }
+pub fn Penalty.wait_ms(self) -> Int {
+  claim @wait.micros() <= result * 1_000 < @wait.micros() + 1_000
+
+  @wait.micros().ceil_div(1_000)
+}
+
+// Whether the lockout allows a seed at `time`, as the spec words it, for claims.
+pub spec fn Gate.is_wait_over(self, time: MonotonicTime) -> Bool {
+  time - @last_failure >= doubled_delay(@policy, @failures)
+}
 
 pub fn Gate.penalty(self, now: MonotonicTime) -> Penalty {
   wait = max(@policy.delay(@failures) - (now - @last_failure), 0s)

@@ -29,6 +29,15 @@ pub type Reply =
   | locked
   | power_cycled
 
+// The count of wrong keys and the wait, if this reply shows them.
+pub spec fn Reply.shown_penalty(self) -> Penalty? {
+  match self {
+    :status(status) => status.penalty
+    :seed(:locked_out(penalty)) | :key(:wrong(penalty)) => penalty
+    else => none
+  }
+}
+
 pub type Ecu { gate: Gate, memory: Memory }
 
 pub fn Ecu.new(take gate: Gate) -> Ecu { Ecu { gate, memory: Memory.new() } }
@@ -55,8 +64,8 @@ pub fn Ecu.handle(
     and before.open_seed is some(seed)
     and secret.key_for(seed).matches(key)
   spec is_wrong_key = is_attempt and not is_right_key
-  spec has_waited = now - before.last_failure >= doubled_delay(before.policy, before.failures)
-  spec is_seed_due = request is :seed and stage is :locked | :challenged(_) and has_waited
+  spec needs_seed = request is :seed and stage is :locked | :challenged(_)
+  spec is_seed_due = needs_seed and before.is_wait_over(now)
 
   // Where each request leaves the session. A new session has no seed and no unlock.
   claim session.stage == match request {
@@ -151,6 +160,21 @@ pub fn Ecu.handle(
 
   // A locked extended session gets a seed as soon as the wait is over, and no sooner.
   claim (result is :seed(:granted(_))) == is_seed_due
+  claim (result is :seed(:locked_out(_))) == (needs_seed and not is_seed_due)
+
+  // A reply shows the count and the wait that are in force once its request has been handled.
+  claim if result.shown_penalty() is some(shown) {
+    shown.failures == @gate.failures
+      and shown.wait
+        == max(doubled_delay(@gate.policy, @gate.failures) - (now - @gate.last_failure), 0s)
+  }
+
+  // Nobody who waits as long as they were told is too early, or could have had a seed sooner.
+  claim if result.shown_penalty() is some(shown) and now >= before.last_failure {
+    every later: MonotonicTime {
+      if later >= now { @gate.is_wait_over(later) == (later - now >= shown.wait) }
+    }
+  }
 
   // Nobody is shut out for longer than the ceiling, or for a first or second slip.
   claim if result is :seed(:locked_out(_)) and now >= before.last_failure {

@@ -149,6 +149,22 @@ test "the wait doubles from the third wrong key, and the right key resets it" wi
   })
 }
 
+test "a tester who waits as long as a reply says gets a seed, and not much sooner" with scenarios {
+  question = each("status", "seed")
+  with_bench(() => {
+    for _ in 0..3 { _ = send_wrong_key("ann") }
+    wait(3s)
+    start_extended("bob")
+    (_, digits) = ask("bob", question).cut_text("failures=3 wait-ms=")
+    shown = Duration.from_ms((digits else "").to_int() else panic("no wait is shown"))
+
+    // An `ask` takes a little over 100 ms, so these come about 50 ms before and after the end.
+    wait(shown - 150ms)
+    expect ask("bob", "seed").starts_with("error locked-out: failures=3 ")
+    expect ask("bob", "seed").starts_with("ok seed ")
+  })
+}
+
 test "no new session, connection or date escapes a lockout" with scenarios {
   ending = each(Ending.idle, Ending.new_session, Ending.default_session, Ending.reconnect)
   with_bench(["--first-delay", "5m"], () => {

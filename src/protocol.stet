@@ -44,6 +44,11 @@ fn parse_parameter(name: Str) -> Parameter fails BadLine {
 }
 
 pub fn format(reply: Reply) -> Text {
+  // The count and the wait reach the tester as the control unit gave them.
+  claim if reply.shown_penalty() is some(shown) {
+    result.ends_with("failures={shown.failures} wait-ms={shown.wait_ms()}")
+  }
+
   match reply {
     :pong => "ok pong"
     :status(status) => format_status(status)
