@@ -1,5 +1,7 @@
 // These tests run the real main on a simulated network and clock.
+import clock { FakeRandom }
 import codec
+import fake_net
 import siphash
 import tasks
 import server/scenarios { checkpoint, close, run_command, send_sigterm, wait, write_bytes }
@@ -335,6 +337,98 @@ test "no key and no secret is sent or logged, wherever a tester types it" with s
     everything = "{replies}{since.output()}{since.log_lines().join("\n")}".lower_ascii()
     for key in keys { expect not everything.contains(key) }
   })
+}
+
+// Two worlds that differ in the secret, and so in every key. They also differ in how nearly right a
+// wrong key is: only its first digit is wrong in one, and only its last in the other.
+table World | secret: [u8; 16] | wrong_digit: Size {
+  first     | [0x1e; 16]       | 0
+  second    | [0xe1; 16]       | 15
+}
+
+// What the testers received, and what the server printed and logged from its start to its end.
+data Observed { replies: List<Text> = [], output: Text = "", log: List<Text> = [] }
+
+// Has each tester send its line, in which RIGHT and WRONG stand for keys for the latest seed, and
+// SECRET for the secret. Both worlds get the same random numbers and timing, so that seeds and
+// waits can be compared too.
+fn observe(world: World, script: [(Str, Str)]) -> Observed {
+  secret = codec.hex(world.secret)
+  var observed = Observed {}, key = "0".repeat(16)
+  with Random = FakeRandom.new() {
+    scenarios.run(main, autostart: false, settings: ["WORKSHOP_SECRET={secret}"], () => {
+      fake_net.Network.set_faults(fake_net.no_faults)  // Not even a millisecond's delay.
+      since = checkpoint()
+      scenarios.start(["--listen", "127.0.0.1:8090"])
+      for (tester, line) in script {
+        at = world.wrong_digit
+        wrong_key = "{key[..at]}{if key[at] == '0' { 1 } else { 0 }}{key[at + 1..]}"
+        typed = line.replace("RIGHT", key).replace("WRONG", wrong_key).replace("SECRET", secret)
+        reply = ask(tester, typed)
+        if reply.strip_prefix("ok seed ") is some(seed) {
+          key = codec.hex(siphash.siphash(world.secret, seed).le_bytes())
+        }
+
+        observed.replies.push(reply)
+      }
+
+      send_sigterm()
+      observed.output = since.output()
+      observed.log = since.log_lines()
+    })
+  }
+
+  observed
+}
+
+// Every command, and every slip that puts a key in the wrong place.
+const probes: List<Str> = [
+  "help",
+  "ping",
+  "status",
+  "read idle-speed",
+  "faults",
+  "write idle-speed 900",
+  "write idle-speed 1",
+  "clear-faults",
+  "RIGHT",
+  "SECRET",
+  "key RIGHT 0",
+  "read RIGHT",
+  "write RIGHT 0",
+  "write fuel-trim xRIGHT",
+  "session RIGHT",
+  "seed",
+  "key WRONG",
+  "key SECRET",
+  "key RIGHT",
+  "session extended",
+  "session default",
+  "power-cycle",
+  "quit",
+  "key RIGHT".pad_end(1_025),
+]
+
+const ways_to_each_stage: List<List<Str>> = [
+  [],
+  ["session extended"],
+  ["session extended", "seed"],
+  ["session extended", "seed", "key RIGHT"],
+  ["session extended", "seed", "key WRONG", "seed", "key WRONG", "seed", "key WRONG"],
+]
+
+test "replies and the log are the same whatever the secret is" with scenarios {
+  way_in = ways_to_each_stage[each(0..ways_to_each_stage.size)]
+  var script = List<(Str, Str)>()
+  for probe in probes {
+    for line in way_in { script.push(("ann", line)) }
+    script.append([("bob", "key RIGHT"), ("ann", probe), ("ann", "status"), ("bob", "power-cycle")])
+  }
+
+  observed = observe(:first, script)
+  expect observed == observe(:second, script)
+  expect observed.replies.has("ok idle-speed 900") == way_in.has("key RIGHT")
+  expect observed.log.any(line => line.contains("lockout started")) == way_in.has("key WRONG")
 }
 
 type Ending = idle | new_session | default_session | reconnect | own_power_cycle | other_power_cycle
