@@ -4,7 +4,7 @@ import logging
 import ./access { Penalty }
 import ./ecu { Reply }
 
-pub fn log_reply(address: addr.Addr?, reply: Reply) {
+pub fn log_reply(address: addr.Addr?, reply: Reply) uses Log {
   tester: (LogLine, LogLine) =
     ("tester", if address is some(known) { "{known}" } else { "unknown" })
   match reply {

@@ -44,14 +44,15 @@ pub fn Ecu.new(take gate: Gate) -> Ecu { Ecu { gate, memory: Memory.new() } }
 
 // Acts on one request from `session`. This is the only way to change the control unit, so the
 // claims here cover every command, including any that's added later. The secret is passed in,
-// because its seal keeps it out of the shared state.
+// because its seal keeps it out of the shared state. It can't log or send, so all that it lets out
+// is its reply and the state, which secrecy.stet covers.
 pub fn Ecu.handle(
   edit self,
   edit session: Session,
   request: Request,
   secret: Secret,
   now: MonotonicTime,
-) -> Reply {
+) -> Reply uses Random.bytes {
   // How things really stood when the request arrived.
   spec before = old @gate
   spec is_idle = now - (old session).last_heard >= before.idle_timeout

@@ -8,6 +8,7 @@ import server/listener
 import ./access { Gate }
 import ./ecu { Ecu }
 import ./lockout { Policy, PositiveDuration }
+import ./secrecy
 import ./seed_key { Secret }
 import ./talk { Bench }
 

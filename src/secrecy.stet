@@ -1,0 +1,56 @@
+// Proves that the control unit gives away nothing about the secret, or about any key, except
+// whether a key unlocked the session. Nothing calls this code.
+import ./access { Session }
+import ./ecu { Ecu, Reply, Request }
+import ./protocol
+import ./seed_key { Key, Secret }
+
+// Gives both runs the same random bytes, whatever they are, so that their seeds can be compared.
+data FixedRandom { drawn: [u8; 16] }
+
+FixedRandom is Random {
+  fn below(self, _n: Int) -> Int { 0 }
+  fn bytes(self, n: Int) -> List<u8> { List.filled_by(n, at => @drawn[at % 16]) }
+}
+
+// All that a request leaves behind. The log is made from `reply`, and `line` is what's sent.
+data Outcome { reply: Reply, line: Text, unit: Ecu, session: Session }
+
+fn outcome_of(
+  take unit: Ecu,
+  take session: Session,
+  request: Request,
+  secret: Secret,
+  now: MonotonicTime,
+) -> Outcome {
+  reply = unit.handle(edit session, request, secret, now)
+  Outcome { reply, line: protocol.format(reply), unit, session }
+}
+
+// Handles a request twice, the second time with another secret, and with another key if it has one.
+// The outcomes are the same, unless just one of those keys unlocks the session. Since that includes
+// the state that's left, the same goes for any run of requests.
+pub fn secret_and_key_change_nothing(
+  unit: Ecu,
+  session: Session,
+  request: Request,
+  secret: Secret,
+  other_secret: Secret,
+  take other_key: Key,
+  now: MonotonicTime,
+  drawn: [u8; 16],
+) -> ProofOnly<Bool> fails nothing {
+  claim result
+
+  with Random = FixedRandom { drawn } {
+    first = outcome_of(unit, session, request, secret, now)
+    if request is not :key(_) {
+      repeated = outcome_of(unit, session, request, other_secret, now)
+      return proof_only(identical(first, repeated))
+    }
+
+    second = outcome_of(unit, session, :key(other_key), other_secret, now)
+    is_just_one_right = (first.reply is :key(:unlocked)) != (second.reply is :key(:unlocked))
+    proof_only(is_just_one_right or identical(first, second))
+  }
+}
