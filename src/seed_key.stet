@@ -36,11 +36,26 @@ pub fn Secret.key_for(self, seed: Seed) -> Key {
   Key { digits: Hidden(codec.hex(hash.le_bytes())) }
 }
 
-pub fn Seed.random() -> Seed { Seed { digits: codec.hex(Random.bytes(16)) } }
+pub fn Seed.random() -> Seed {
+  // A seed is 16 bytes that were drawn just for it.
+  claim last Random.bytes(16) returned drawn and result.digits == codec.hex(drawn)
+
+  Seed { digits: codec.hex(Random.bytes(16)) }
+}
 
 // Any word can be offered. One that isn't 16 hex digits is just a wrong key.
 pub fn Key.offered(word: Str) -> Key { Key { digits: Hidden(word.lower_ascii()) } }
 
 pub fn Key.matches(self, other: Key) -> Bool {
   sha256.constant_time_eq(reveal @digits, reveal other.digits)
+}
+
+// The control unit's claims call `key_for` and `matches`, so this says what those two do. One word
+// is right for a seed, in either case, and it's the one that README.md tells a tester to work out.
+pub fn only_the_documented_key_matches(bytes: [u8; 16], seed: Seed, word: Str) -> Bool {
+  claim result
+
+  secret = Secret { bytes: Hidden(bytes) }
+  documented = codec.hex(siphash.siphash(bytes, seed.digits).le_bytes())
+  secret.key_for(seed).matches(Key.offered(word)) == (word.lower_ascii() == documented)
 }
