@@ -12,6 +12,9 @@ import ./secrecy
 import ./seed_key { Secret }
 import ./talk { Bench }
 
+// Every change to the control unit is a tester's request, so the claims of `Ecu.handle` cover it.
+claim never uses Bench except [talk.ask_ecu]
+
 // Simulates an engine control unit for testers, who reach it over a line protocol.
 data Options is cli.Cli {
   listen: net.Address,                   // where testers connect

@@ -10,6 +10,7 @@ import ./protocol
 import ./seed_key { Secret }
 
 const max_line_size = 1_024
+const bye = "ok bye"
 
 pub shared port Bench = SharedState<Ecu>
 
@@ -23,6 +24,35 @@ pub fn listener_options(session_timeout: Duration) -> listener.Options {
 }
 
 pub fn serve_tester(edit connection: listener.Connection, secret: Secret) {
+  // All that a tester is sent is fixed text, or the control unit's reply to its latest request.
+  claim before send_line(_, text) {
+    text == protocol.greeting
+      or text == protocol.help()
+      or text == bye
+      or protocol.BadLine.all.any(bad_line => text == bad_line.reply)
+      or (last ask_ecu returned reply and text == protocol.format(reply))
+  }
+
+  claim never uses network except [
+    send_line,
+    listener.Connection.read_line,
+    listener.Connection.address,
+  ]
+
+  // All that's logged is made from such a reply.
+  claim before audit.log_reply(_, logged) {
+    last ask_ecu returned reply and identical(logged, reply)
+  }
+
+  claim never uses Log except [audit.log_reply, shared_state.change]
+  claim never uses Stdout
+
+  // A connection starts in the default session, and only its own requests change that.
+  claim before ask_ecu(given) {
+    (ask_ecu never called and given.stage is :default)
+      or (last ask_ecu(left) returned _ and identical(given, left))
+  }
+
   address = connection.address()
   var session = Session.new()
   send_line(edit connection, protocol.greeting)
@@ -39,7 +69,7 @@ pub fn serve_tester(edit connection: listener.Connection, secret: Secret) {
     match command {
       :blank => {}
       :help => send_line(edit connection, protocol.help())
-      :quit => return send_line(edit connection, "ok bye")
+      :quit => return send_line(edit connection, bye)
       :request(request) => {
         reply = ask_ecu(edit session, request, secret)
         audit.log_reply(address, reply)  // This comes first, since sending may end the connection.
@@ -50,8 +80,23 @@ pub fn serve_tester(edit connection: listener.Connection, secret: Secret) {
 }
 
 fn ask_ecu(edit session: Session, request: Request, secret: Secret) -> Reply {
+  // The control unit gets this session and this request, at the present time. What it answers and
+  // what it leaves are kept as they are.
+  claim before Ecu.handle(_, given, asked, _, time) {
+    identical(given, old session)
+      and identical(asked, request)
+      and last Clock.monotonic returned time
+  }
+
+  claim last Ecu.handle(_, left) returned reply
+    and identical(result, reply)
+    and identical(session, left)
+
   // A change may run more than once, so it works on a copy of the session.
   (reply, next_session) = shared_state.change(Bench, (unit, _) => {
+    claim before Ecu.handle(given) { identical(given, old unit) }
+    claim last Ecu.handle(left) returned _ and identical(unit, left)
+
     var draft = copy session
     answer = unit.handle(edit draft, request, secret, Clock.monotonic())
     (answer, draft)
