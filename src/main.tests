@@ -98,6 +98,19 @@ test "each tester has a session, which lapses after a minute without a request" 
   })
 }
 
+test "--idle-timeout sets when a session lapses, even if it's over an hour" with scenarios {
+  timeout = each(5s, 2h)
+  with_bench(["--idle-timeout", "{timeout.seconds()}s"], () => {
+    unlock("ann")
+    wait(timeout - 1s, jumps: 5)
+    expect is_unlocked("ann")
+    wait(timeout, jumps: 5)
+
+    // There's no second greeting, so this is still the same connection.
+    expect write_bytes("ann", "clear-faults\n", 1s).bytes() == "{locked}\n"
+  })
+}
+
 test "the right key unlocks only the session that asked for the seed" with scenarios {
   with_bench(() => {
     expect ask("ann", "seed") == not_extended
@@ -148,6 +161,15 @@ test "the wait doubles from the third wrong key, and the right key resets it" wi
     unlock("ann")
     expect ask("ann", "status") == "ok session=extended access=unlocked failures=0 wait-ms=0"
     expect send_wrong_key("ann") == "error wrong-key: failures=1 wait-ms=0"
+  })
+}
+
+test "by default, the wait runs from 10 seconds to 10 minutes" with scenarios {
+  with_bench(() => {
+    for at, delay in [0s, 0s, 10s, 20s, 40s, 80s, 160s, 320s, 10m, 10m] {
+      expect send_wrong_key("ann") == "error wrong-key: failures={at + 1} wait-ms={delay.ms()}"
+      wait(delay, jumps: 5)
+    }
   })
 }
 
@@ -279,6 +301,29 @@ test "a write changes its own value alone, and a refused one changes nothing" wi
   })
 }
 
+test "a line that a dropped connection cuts short isn't carried out" with scenarios {
+  with_bench(() => {
+    unlock("ann")
+    _ = write_bytes("ann", "write fuel-trim 2", 1s)  // She meant 25.
+    close("ann")
+    wait(1s)
+    expect ask("bob", "read fuel-trim") == "ok fuel-trim 0"
+  })
+}
+
+test "a restart brings back the factory's state" with scenarios {
+  with_bench(() => {
+    unlock("ann")
+    expect ask("ann", "write fan-start 100\nclear-faults") == "ok fan-start 100\nok faults cleared"
+    for _ in 0..3 { _ = send_wrong_key("bob") }
+
+    send_sigterm()
+    scenarios.start([])
+    expect_only_change("fan-start", 96)
+    expect ask("reader", "status") == "ok session=default access=locked failures=0 wait-ms=0"
+  })
+}
+
 test "a power cycle ends a lockout, and keeps what was written" with scenarios {
   with_bench(() => {
     unlock("ann")
@@ -317,6 +362,18 @@ test "unlock attempts, lockouts and power cycles are logged" with scenarios {
       `info: power cycled tester="127.0.0.1"`,
       `info: unlocked tester="127.0.0.1"`,
     ]
+  })
+}
+
+test "a seed that's refused partway through a wait is logged with what's left" with scenarios {
+  with_bench(() => {
+    for _ in 0..3 { _ = send_wrong_key("ann") }
+    wait(3s)
+    since = checkpoint()
+    shown = ask("ann", "seed").trim_prefix("error locked-out: failures=3 wait-ms=")
+    expect shown.to_int() is some(ms) and 6_000 < ms < 7_000
+    expect since.log_lines()
+      == [`warn: seed refused in lockout tester="127.0.0.1" failures=3 wait_ms=` + shown]
   })
 }
 
