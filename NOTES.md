@@ -5,12 +5,14 @@
 - **Do testers share one control unit?** Here they do, so that reconnecting doesn't escape a lockout. Each connection has its own session, but there's one failure count and one valid seed. So one tester's wrong keys make everyone wait, and one tester's new seed replaces another's.
 
 ## Rules that must always hold
-1. The expected key and the workshop secret are never sent or logged.
+1. The expected key and the workshop secret are never sent or logged. No reply or log line depends on them, apart from whether a key was right.
 2. Nothing is written unless my current session is unlocked, and only the right key unlocks it.
 3. Each seed allows exactly one key attempt, and a new seed makes every earlier one invalid.
 4. From the third wrong key on, nobody gets a seed until the wait is over. Only the right key or a power cycle resets the count.
 5. The wait doubles with each further wrong key. It never shrinks as the count grows, and never exceeds the ceiling.
 6. A session that stays idle too long falls back to the default session and locks again.
+7. An accepted write changes just what it names, and a refused one changes nothing.
+8. The count and the wait that a reply shows are those that are enforced. The wait is rounded up to a whole millisecond.
 
 ## Other rules
 - A power cycle also ends a wait that's running. Calibration values and fault codes survive it.
@@ -21,5 +23,6 @@
 - If the ceiling is below the first delay, every wait is the ceiling.
 - A session lapses as soon as it has been idle for the whole timeout, with no notice. Any request keeps it alive, even a refused one, but `help`, a blank line and a line that can't be understood don't.
 - A connection is closed once it has been silent for an hour more than the idle timeout, or if a line has over 1,024 bytes. A line that can't be understood leaves it open.
+- A line that's cut short by a dropped connection isn't carried out.
 - Commands and keys may be in either case, and a blank line gets no reply.
 - The log names a tester by IP address. It has each key's outcome, each lockout, each seed refused during one, and each power cycle.

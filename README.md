@@ -54,12 +54,24 @@ Any other line gets `unknown-command`. The server may say `line-too-long`, `sile
 
 ## What's proved, and what's tested
 Proved, for every request that the control unit handles:
-- Writes are refused unless the session is unlocked, and nothing else changes a calibration value or a fault code. Calibration values stay in their ranges.
-- A session unlocks exactly when it sends a matching key for the latest seed, and that seed was its own and is still unused. An attempt uses the seed up.
-- Every wrong key is counted, and only the right key or a power cycle resets the count. No seed is granted until the wait is over, and a locked extended session then gets one.
-- The wait starts at the third wrong key and doubles. It never decreases as the count grows, and never exceeds the ceiling.
-- After the idle timeout or a power cycle, a session's next request finds it in the default session and locked.
+- **Sessions.** `session extended`, `session default` and `power-cycle` leave the session that they should, with no seed and no unlock. After the idle timeout or anyone's power cycle, a session's next request finds it in the default session and locked. Otherwise only a granted seed or a key attempt moves it. A refused seed or key gets a reason that's true.
+- **Unlocking.** A session unlocks exactly when it sends the right key for the latest seed, and that seed was its own and is still unused. An attempt uses the seed up. The right key is the SipHash described above, in either case, and no other word.
+- **Writes.** They're refused unless the session is unlocked. There, a value in its range is stored, one outside it changes nothing, and `clear-faults` empties the list. Each leaves all else alone, and nothing else changes a calibration value or a fault code. `read` and `faults` answer with what's stored, and calibration values stay in their ranges.
+- **The lockout.** Every wrong key is counted, and only the right key or a power cycle resets the count. No seed is granted until the wait is over, and a locked extended session then gets one. The wait starts at the third wrong key and doubles. It never decreases as the count grows, and never exceeds the ceiling.
+- **What a reply shows.** Its `failures` and `wait-ms` are the count and the wait that are enforced, with the wait rounded up to a millisecond.
+- **Secrecy.** Given the same random bytes and times, a reply and the state that it leaves are the same whatever the secret is, and whatever word follows `key`, apart from whether that key unlocks the session (src/secrecy.stet).
 
-The compiler keeps the secret and the keys inside src/seed_key.stet. That this file only tells others whether two keys match isn't proved, so a test also searches the replies and the log for them.
+Proved, of the code around the control unit:
+- Only those requests change it. Each connection starts in the default session and keeps its own.
+- While a tester is served, each line that's sent is fixed text or the reply to its latest request, and what's logged is made from that reply and the tester's address.
 
-Only tested: working out and comparing keys, that seeds don't repeat, reading commands and wording replies, that a write stores its value, the options, the log, and serving connections, which includes keeping each tester's session apart.
+The compiler keeps the secret and the keys sealed inside src/seed_key.stet.
+
+**Where the proofs stop.** They begin with a request that has been read, and say nothing of how long a reply takes. They trust the SipHash and hex libraries, the listener, the clock and the system's random bytes. The secrecy proof leaves out starting, stopping, the listener's own messages and the choice among fixed texts. For those, a test runs the whole server under two secrets, and compares all that it sends, prints and logs.
+
+Only tested:
+- reading commands, the options and the secret, and the calibration values' names and limits
+- that keys agree with SipHash's test vector and OpenSSL, and that seeds don't repeat
+- the wording of replies, apart from the count and the wait, and that each request gets its reply
+- which events are logged, and what those lines say
+- opening and closing connections, and testers who act at the same time

@@ -47,7 +47,7 @@ pub fn serve_tester(edit connection: listener.Connection, secret: Secret) {
   claim never uses Log except [audit.log_reply, shared_state.change]
   claim never uses Stdout
 
-  // A connection starts in the default session, and only its own requests change that.
+  // A connection starts in the default session, and each request gets it as the last one left it.
   claim before ask_ecu(given) {
     (ask_ecu never called and given.stage is :default)
       or (last ask_ecu(left) returned _ and identical(given, left))
