@@ -94,6 +94,7 @@ pub fn Ecu.handle(
   }
 
   claim (result is :power_cycled) == (request is :power_cycle)
+  claim (result is :seed(_)) == (request is :seed) and (result is :key(_)) == (request is :key(_))
   claim if result is :seed(:refused(refusal)) | :key(:refused(refusal)) {
     match refusal {
       :not_extended => stage is :default
@@ -119,6 +120,7 @@ pub fn Ecu.handle(
     }
   }
 
+  claim if result is :write(_) | :locked { request is :write(_) }
   claim identical(@memory, old @memory) or (request is :write(_) and stage is :unlocked)
 
   // Nothing changes behind a tester's back: only a reply that reports a write comes with one.

@@ -92,6 +92,9 @@ fn ask_ecu(edit session: Session, request: Request, secret: Secret) -> Reply {
     and identical(result, reply)
     and identical(session, left)
 
+  // A second change would escape the claims in this one.
+  claim shared_state.change.calls.size == 1
+
   // A change may run more than once, so it works on a copy of the session.
   (reply, next_session) = shared_state.change(Bench, (unit, _) => {
     claim before Ecu.handle(given) { identical(given, old unit) }
