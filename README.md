@@ -55,7 +55,7 @@ Any other line gets `unknown-command`. The server may say `line-too-long`, `sile
 ## What's proved, and what's tested
 Proved, for every request that the control unit handles:
 - **Sessions.** `session extended`, `session default` and `power-cycle` leave the session that they should, with no seed and no unlock. After the idle timeout or anyone's power cycle, a session's next request finds it in the default session and locked. Otherwise only a granted seed or a key attempt moves it. A refused seed or key gets a reason that's true.
-- **Unlocking.** A session unlocks exactly when it sends the right key for the latest seed, and that seed was its own and is still unused. An attempt uses the seed up. The right key is the SipHash described above, in either case, and no other word.
+- **Unlocking.** A session unlocks exactly when it sends the right key for the latest seed, and that seed was its own and is still unused. An attempt uses the seed up, and each seed is 16 random bytes that were drawn just for it. The right key is the SipHash described above, in either case, and no other word.
 - **Writes.** They're refused unless the session is unlocked. There, a value in its range is stored, one outside it changes nothing, and `clear-faults` empties the list. Each leaves all else alone, and nothing else changes a calibration value or a fault code. `read` and `faults` answer with what's stored, and calibration values stay in their ranges.
 - **The lockout.** Every wrong key is counted, and only the right key or a power cycle resets the count. No seed is granted until the wait is over, and a locked extended session then gets one. The wait starts at the third wrong key and doubles. It never decreases as the count grows, and never exceeds the ceiling.
 - **What a reply shows.** Its `failures` and `wait-ms` are the count and the wait that are enforced, with the wait rounded up to a millisecond.

@@ -6,3 +6,6 @@ limits src/main.stet
 
   // The secret's text goes straight into a seal.
   only src/seed_key may use settings.Secret.expose
+
+  // Seeds come from the system's random bytes. Only the secrecy proof stands in for those.
+  only src/secrecy may use Random.implement

@@ -1,4 +1,5 @@
 // The simulated engine control unit, which all testers share.
+import codec
 import ./access { Gate, KeyAnswer, Penalty, SeedAnswer, Session, SessionKind, Stage }
 import ./lockout { doubled_delay }
 import ./memory { Memory, Parameter, Write, WriteAnswer, is_carried_out }
@@ -147,6 +148,11 @@ pub fn Ecu.handle(
       and @gate.open_seed
         == (if is_attempt or request is :power_cycle { none } else { before.open_seed })
       and (session.stage is not :challenged(_) or session.stage == stage)
+  }
+
+  // A key that was overheard is no use later, since each seed is drawn afresh for its request.
+  claim if result is :seed(:granted(granted)) {
+    last Random.bytes(16) returned drawn and granted.digits == codec.hex(drawn)
   }
 
   // Every wrong key is counted, and only the right key or a power cycle resets the count.

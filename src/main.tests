@@ -146,6 +146,27 @@ test "a seed allows one attempt, and a new seed makes earlier ones invalid" with
   })
 }
 
+test "a key that was overheard never unlocks again" with scenarios {
+  ending = each(Ending.all)
+  with_bench(() => {
+    start_extended("ann")
+    overheard = next_key("ann")
+    expect ask("ann", "key {overheard}") == "ok unlocked"
+    end_session("ann", ending)
+    expect_wrong_for_new_seed("eve", overheard)
+
+    send_sigterm()
+    scenarios.start([])
+    expect_wrong_for_new_seed("mallory", overheard)
+  })
+}
+
+fn expect_wrong_for_new_seed(tester: Str, key: Str) {
+  start_extended(tester)
+  _ = next_key(tester)
+  expect ask(tester, "key {key}") == "error wrong-key: failures=1 wait-ms=0"
+}
+
 test "the wait doubles from the third wrong key, and the right key resets it" with scenarios {
   with_bench(["--first-delay", "2s", "--max-delay", "7s"], () => {
     expect send_wrong_key("ann") == "error wrong-key: failures=1 wait-ms=0"
