@@ -62,7 +62,7 @@ Proved, for every request that the control unit handles:
 - **Secrecy.** Given the same random bytes and times, a reply and the state that it leaves are the same whatever the secret is, and whatever word follows `key`, apart from whether that key unlocks the session (src/secrecy.stet).
 
 Proved, of the code around the control unit:
-- Only those requests change it. Each connection starts in the default session and keeps its own.
+- Only those requests change it. Each is the one that was read from its tester's latest line, and no line is carried out twice. Each connection starts in the default session and keeps its own.
 - While a tester is served, each line that's sent is fixed text or the reply to its latest request, and what's logged is made from that reply and the tester's address.
 
 The compiler keeps the secret and the keys sealed inside src/seed_key.stet.

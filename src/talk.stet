@@ -47,6 +47,18 @@ pub fn serve_tester(edit connection: listener.Connection, secret: Secret) {
   claim never uses Log except [audit.log_reply, shared_state.change]
   claim never uses Stdout
 
+  // The control unit is only asked what the tester's latest line says, and only once for that line.
+  claim before ask_ecu(_, asked) {
+    last listener.Connection.read_line returned line
+      and any protocol.parse(parsed) returned command {
+        parsed == line and command is :request(request) and identical(asked, request)
+      }
+  }
+
+  claim before ask_ecu {
+    after ask_ecu returned _ { listener.Connection.read_line returned _ }
+  }
+
   // A connection starts in the default session, and each request gets it as the last one left it.
   claim before ask_ecu(given) {
     (ask_ecu never called and given.stage is :default)
@@ -109,7 +121,13 @@ fn ask_ecu(edit session: Session, request: Request, secret: Secret) -> Reply {
   reply
 }
 
-fn send_line(edit connection: listener.Connection, line: Str) { connection.send("{line}\n") }
+fn send_line(edit connection: listener.Connection, line: Str) {
+  // serve_tester's claims are about `line`, so nothing else may be sent with it.
+  claim before listener.Connection.send(_, bytes) { bytes == "{line}\n".bytes }
+  claim never uses network except [listener.Connection.send]
+
+  connection.send("{line}\n")
+}
 
 // The listener calls this whenever a connection ends, unless serve_tester returned normally.
 pub fn send_goodbye(socket: net.Conn, reason: listener.EndReason) {
