@@ -386,6 +386,22 @@ test "unlock attempts, lockouts and power cycles are logged" with scenarios {
   })
 }
 
+test "every lockout is logged, and not just the first" with scenarios {
+  with_bench(["--first-delay", "2s", "--max-delay", "3s"], () => {
+    since = checkpoint()
+    for _ in 0..5 {
+      _ = send_wrong_key("ann")
+      wait(3s)
+    }
+
+    expect since.log_lines().filter(line => line.contains("lockout")) == [
+      `warn: lockout started tester="127.0.0.1" failures=3 wait_ms=2000`,
+      `warn: lockout started tester="127.0.0.1" failures=4 wait_ms=3000`,
+      `warn: lockout started tester="127.0.0.1" failures=5 wait_ms=3000`,
+    ]
+  })
+}
+
 test "a seed that's refused partway through a wait is logged with what's left" with scenarios {
   with_bench(() => {
     for _ in 0..3 { _ = send_wrong_key("ann") }
@@ -558,12 +574,16 @@ test "a silent connection is closed an hour after its session lapses" with scena
   })
 }
 
-test "a shutdown doesn't wait for an idle tester" with scenarios {
+test "a shutdown tells an idle tester, and doesn't wait for it" with scenarios {
   with_bench(() => {
     expect ask("ann", "read fuel-trim") == "ok fuel-trim 0"
     since = checkpoint()
     send_sigterm()
     expect since.exit_codes() == [0]
     expect checkpoint().at - since.at < 1_000
+
+    reply = write_bytes("ann", "", 1s)
+    expect reply.bytes() == "error shutting-down: the bench is stopping\n"
+    expect reply.is_closed()
   })
 }
