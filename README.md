@@ -7,7 +7,7 @@ A simulated engine control unit that testers reach over TCP, with a plain line-b
     export WORKSHOP_SECRET=000102030405060708090a0b0c0d0e0f
     tmp/main --listen 127.0.0.1:9000
 
-The secret is 32 hex digits. Make your own with `openssl rand -hex 16`. The log goes to standard error. Connections aren't encrypted, so keep the bench on a network that you trust.
+The secret is 32 hex digits. Make your own with `openssl rand -hex 16`. The log goes to standard error. Connections aren't encrypted, and anyone who connects can end a lockout with `power-cycle`, so keep the bench on a network that you trust.
 
 | Option | Default | What it sets |
 |-|-|-|
@@ -57,7 +57,7 @@ Proved, for every request that the control unit handles:
 - **Sessions.** `session extended`, `session default` and `power-cycle` leave the session that they should, with no seed and no unlock. After the idle timeout or anyone's power cycle, a session's next request finds it in the default session and locked. Otherwise only a granted seed or a key attempt moves it. A refused seed or key gets a reason that's true.
 - **Unlocking.** A session unlocks exactly when it sends the right key for the latest seed, and that seed was its own and is still unused. An attempt uses the seed up, and each seed is 16 random bytes that were drawn just for it. The right key is the SipHash described above, in either case, and no other word.
 - **Writes.** They're refused unless the session is unlocked. There, a value in its range is stored, one outside it changes nothing, and `clear-faults` empties the list. Each leaves all else alone, and nothing else changes a calibration value or a fault code. `read` and `faults` answer with what's stored, and calibration values stay in their ranges.
-- **The lockout.** Every wrong key is counted, and only the right key or a power cycle resets the count. No seed is granted until the wait is over, and a locked extended session then gets one. The wait starts at the third wrong key and doubles. It never decreases as the count grows, and never exceeds the ceiling.
+- **The lockout.** Every wrong key is counted, and only the right key or a power cycle resets the count. No seed is granted until the wait is over or the power is cycled, and a locked extended session then gets one. The wait starts at the third wrong key and doubles. It never decreases as the count grows, and never exceeds the ceiling.
 - **What a reply shows.** Its `failures` and `wait-ms` are the count and the wait that are enforced, with the wait rounded up to a millisecond.
 - **Secrecy.** Given the same random bytes and times, a reply and the state that it leaves are the same whatever the secret is, and whatever word follows `key`, apart from whether that key unlocks the session (src/secrecy.stet).
 
