@@ -414,6 +414,86 @@ test "a seed that's refused partway through a wait is logged with what's left" w
   })
 }
 
+const key_refused = `warn: key refused tester="127.0.0.1" reason="not_extended"`
+const power_cycled = `info: power cycled tester="127.0.0.1"`
+
+fn repeated(line: Str, count: Size) -> List<Text> { List.filled_by(count, _ => "{line}") }
+
+// Sends a line many times over, and expects each reply to begin with `start`.
+fn ask_repeatedly(tester: Str, line: Str, count: Size, start: Str) {
+  replies = ask(tester, repeated(line, count).join("\n"))
+  expect replies.lines().size == count and replies.lines().all(reply => reply.starts_with(start))
+}
+
+// The log's lines, cut off before a tester's address and what follows it.
+fn messages(since: scenarios.Checkpoint) -> List<Text> {
+  since.log_lines().map(line => "{line.cut_text(" tester=").0}")
+}
+
+test "ten refusals are logged, with no count" with scenarios {
+  with_bench(["--first-delay", "10m"], () => {
+    since = checkpoint()
+    ask_repeatedly("ann", "key x", 10, not_extended)
+    unlock("ann")
+    expect since.log_lines() == repeated(key_refused, 10) + [`info: unlocked tester="127.0.0.1"`]
+  })
+}
+
+test "an eleventh refusal is only counted, and an event starts a new ten" with scenarios {
+  with_bench(["--first-delay", "10m"], () => {
+    since = checkpoint()
+    ask_repeatedly("ann", "key x", 11, not_extended)
+    expect ask("ann", "power-cycle") == "ok power cycled"
+    ask_repeatedly("ann", "key x", 3, not_extended)
+    send_sigterm()
+    expect since.log_lines()
+      == repeated(key_refused, 10)
+        + ["warn: refusals not logged count=1", power_cycled]
+        + repeated(key_refused, 3)
+  })
+}
+
+test "asking for a seed all through a lockout doesn't flood the log" with scenarios {
+  with_bench(["--first-delay", "10m"], () => {
+    since = checkpoint()
+    for _ in 0..3 { _ = send_wrong_key("ann") }
+    ask_repeatedly("ann", "seed", 500, "error locked-out:")
+    expect ask("ann", "power-cycle") == "ok power cycled"
+    expect messages(since)
+      == repeated("warn: wrong key", 3)
+        + ["warn: lockout started"]
+        + repeated("warn: seed refused in lockout", 10)
+        + ["warn: refusals not logged count=490", "info: power cycled"]
+  })
+}
+
+test "both kinds of refusal share the ten, and other requests don't renew it" with scenarios {
+  with_bench(["--first-delay", "10m"], () => {
+    for _ in 0..3 { _ = send_wrong_key("ann") }
+    since = checkpoint()
+    ask_repeatedly("ann", "seed", 6, "error locked-out:")
+    _ = ask("ann", "session extended\nping\nstatus")
+    ask_repeatedly("ann", "key x", 6, no_seed)
+    expect ask("ann", "power-cycle") == "ok power cycled"
+    expect messages(since)
+      == repeated("warn: seed refused in lockout", 6)
+        + repeated("warn: key refused", 4)
+        + ["warn: refusals not logged count=2", "info: power cycled"]
+  })
+}
+
+test "all testers share the ten, and a shutdown logs the count" with scenarios {
+  with_bench(["--first-delay", "10m"], () => {
+    since = checkpoint()
+    for i in 0..30 {
+      expect ask("tester-{i}", "key x\nquit") == "{not_extended}\nok bye"
+    }
+
+    send_sigterm()
+    expect since.log_lines() == repeated(key_refused, 10) + ["warn: refusals not logged count=20"]
+  })
+}
+
 test "no key and no secret is sent or logged, wherever a tester types it" with scenarios {
   with_bench(() => {
     since = checkpoint()

@@ -17,6 +17,16 @@ fn read_reply(edit tester: Connection, start: Str) -> Text {
   line.strip_prefix(start) else panic("expected {start}, but got {line}")
 }
 
+fn expect_line(edit peer: Connection, expected: Str) {
+  line = peer.read_line(1_024).utf8_lossy()
+  if line != expected { panic("expected {expected}, but got {line}") }
+}
+
+fn expect_closed(edit peer: Connection) {
+  rest = peer.read_some(1_024) catch :closed { return }
+  panic("expected nothing more, but got {rest.utf8_lossy()}")
+}
+
 fn exchange(edit tester: Connection, line: Str, start: Str) {
   tester.send("{line}\n")
   _ = read_reply(edit tester, start)
@@ -47,23 +57,69 @@ fn check_seeds_differ(edit testers: [Connection]) {
   }
 }
 
-fn main() {
+fn start_bench(port: net.Port, log: exec.Stdio = :inherit) -> exec.Child {
   program = Env.get("PROGRAM") else panic("PROGRAM isn't set")
-  port = settings.port("PORT") else panic("PORT isn't set")
-  command = exec.any_program(program, ["--listen", "127.0.0.1:{port}", "--idle-timeout", "10m"])
+  options: List<Text> = ["--idle-timeout", "10m", "--first-delay", "10m"]
+  command = exec.any_program(program, ["--listen", "127.0.0.1:{port}"] + options)
   secret = exec.Variable { name: "WORKSHOP_SECRET", value: codec.hex(secret_bytes) }
-  start = exec.Start { env: [secret], output: :pipe, error: :inherit }
+  start = exec.Start { env: [secret], output: :pipe, error: log }
   :started(server) = exec.start(command, start) else panic("the server didn't start")
   if Exec.stream(server, :output)?.next() is none { panic("the server didn't start") }
+  server
+}
 
+fn stop_bench(server: exec.Child) {
+  if exec.stop(server, :term, 10s) is not :exited(0) { panic("the server didn't stop cleanly") }
+}
+
+fn greeted_tester(socket: net.Conn) -> Connection {
+  var tester = listener.wrap_outgoing(socket.id(), 30s)
+  _ = read_reply(edit tester, "ok bench ECU ready")
+  tester
+}
+
+fn check_many_testers(port: net.Port) {
+  server = start_bench(port)
   var sockets = List<net.Conn>(), testers = List<Connection>()
   for _ in 0..tester_count { sockets.push(net.connect("127.0.0.1", port)) }
-  for socket in sockets { testers.push(listener.wrap_outgoing(socket.id(), 30s)) }
-  for edit tester in testers { _ = read_reply(edit tester, "ok bench ECU ready") }
+  for socket in sockets { testers.push(greeted_tester(socket)) }
 
   check_seeds_differ(edit testers)
   unlock_and_write(edit testers[0])
   exchange(edit testers[1], "read idle-speed", "ok idle-speed 900")
+  stop_bench(server)
+}
 
-  if exec.stop(server, :term, 10s) is not :exited(0) { panic("the server didn't stop cleanly") }
+// The log goes to a pipe that nobody reads until the flood and the events are over.
+fn check_events_survive_flood(port: net.Port) {
+  server = start_bench(port, log: :pipe)
+  sockets = [net.connect("127.0.0.1", port), net.connect("127.0.0.1", port)]
+  var flooder = greeted_tester(sockets[0]), other = greeted_tester(sockets[1])
+  for _ in 0..100 {
+    flooder.send("key x\n".repeat(1_000))
+    for _ in 0..1_000 { _ = read_reply(edit flooder, "error not-extended:") }
+  }
+
+  unlock_and_write(edit other)
+  exchange(edit other, "power-cycle", "ok power cycled")
+
+  var log = log_of(server)
+  for _ in 0..10 { _ = read_reply(edit log, "warn: key refused ") }
+  expect_line(edit log, "warn: refusals not logged count=99990")
+  expect_line(edit log, `info: unlocked tester="127.0.0.1"`)
+  expect_line(edit log, `info: power cycled tester="127.0.0.1"`)
+
+  _ = Exec.signal(server, :term, false)
+  expect_closed(edit log)
+  stop_bench(server)
+}
+
+fn log_of(server: exec.Child) -> Connection {
+  listener.wrap_outgoing(Exec.stream(server, :error) else panic("the log isn't a pipe"), 30s)
+}
+
+fn main() {
+  port = settings.port("PORT") else panic("PORT isn't set")
+  check_many_testers(port)
+  check_events_survive_flood(port)
 }
