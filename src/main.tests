@@ -22,14 +22,18 @@ fn ask(tester: Str, line: Str) -> Text {
   write_bytes(tester, "{line}\n", 1s).bytes().utf8_lossy().trim_prefix(greeting).trim_suffix("\n")
 }
 
+fn key_for(seed: Str) -> Text {
+  codec.hex(
+    siphash.siphash([0, 1, 2, 3, 4, 5, 6, 7, 8, 9, 10, 11, 12, 13, 14, 15], seed).le_bytes()
+  )
+}
+
 // Asks for a seed, and works out its key as a tester would.
 fn next_key(tester: Str) -> Text {
   reply = ask(tester, "seed")
   seed = reply.strip_prefix("ok seed ") else panic("no seed: {reply}")
   expect seed.size == 32
-  codec.hex(
-    siphash.siphash([0, 1, 2, 3, 4, 5, 6, 7, 8, 9, 10, 11, 12, 13, 14, 15], seed).le_bytes()
-  )
+  key_for(seed)
 }
 
 fn start_extended(tester: Str) {
@@ -491,6 +495,117 @@ test "all testers share the ten, and a shutdown logs the count" with scenarios {
 
     send_sigterm()
     expect since.log_lines() == repeated(key_refused, 10) + ["warn: refusals not logged count=20"]
+  })
+}
+
+type Tester = ann | bob
+type Times = Int where 1 <= it <= 25
+
+// Everything that a tester can say without knowing a key, whether or not it's logged today.
+table Remark   | line: Str {
+  seed         | "seed"
+  key          | "key x"
+  extended     | "session extended"
+  default      | "session default"
+  ping         | "ping"
+  status       | "status"
+  look         | "read idle-speed"
+  faults       | "faults"
+  write        | "write idle-speed 900"
+  write_wildly | "write idle-speed 1"
+  clear_faults | "clear-faults"
+  nonsense     | "nonsense"
+  power_cycle  | "power-cycle"
+}
+
+type Step =
+  | repeat(Remark, Times)
+  | refused_keys(Times)
+  | guess(Times)
+  | unlock
+  | reconnect
+  | overlong_line
+  | pause
+
+type Steps = List<(Tester, Step)> where it.size <= 12
+
+// What the log should hold, worked out from the testers' side of the conversation alone.
+type ExpectedLog { lines: List<Text> = [], refusals: List<Text> = [] }
+
+// Ends the stretch since the last event.
+fn ExpectedLog.settle(edit self) {
+  @lines.extend(@refusals.first_items(10))
+  if @refusals.size > 10 {
+    @lines.push("warn: refusals not logged count={@refusals.size - 10}")
+  }
+
+  @refusals.clear()
+}
+
+fn ExpectedLog.add_event(edit self, line: Str) {
+  @settle()
+  @lines.push(line)
+}
+
+// Has the tester send all of `lines` at once, and returns the last reply.
+fn ExpectedLog.converse(edit self, tester: Tester, lines: [Text]) -> Text {
+  received = ask(tester.name, lines.join("\n"))
+  replies = received.lines()
+  expect replies.size == lines.size
+  for at, reply in replies {
+    if reply == "ok unlocked" {
+      @add_event("info: unlocked")
+    } else if reply == "ok power cycled" {
+      @add_event("info: power cycled")
+    } else if reply.starts_with("error wrong-key:") {
+      @add_event("warn: wrong key")
+      if not reply.ends_with("wait-ms=0") { @lines.push("warn: lockout started") }
+    } else if reply.starts_with("error locked-out:") {
+      @refusals.push("warn: seed refused in lockout")
+    } else if lines[at].starts_with("key ") {
+      @refusals.push("warn: key refused")
+    }
+  }
+
+  replies.last() else panic("no line was sent")
+}
+
+fn ExpectedLog.take_step(edit self, tester: Tester, step: Step) {
+  match step {
+    :repeat(remark, times) => _ = @converse(tester, repeated(remark.line, times))
+    :refused_keys(times) => _ = @converse(tester, repeated("key x", times + 10))
+    :guess(times) => {
+      guesses = repeated("seed", times).flat_map(line => ["{line}", "key x"])
+      _ = @converse(tester, ["session extended"] + guesses)
+    }
+    :unlock => {
+      reply = @converse(tester, ["session extended", "seed"])
+      if reply.strip_prefix("ok seed ") is some(seed) {
+        expect @converse(tester, ["key {key_for(seed)}"]) == "ok unlocked"
+      }
+    }
+    :reconnect => {
+      _ = @converse(tester, ["ping"])
+      close(tester.name)
+    }
+    :overlong_line => {
+      expect ask(tester.name, "x".repeat(1_025)).starts_with("error line-too-long:")
+      close(tester.name)
+    }
+    :pause => wait(90s, jumps: 2)  // Sessions lapse, and a short lockout ends.
+  }
+}
+
+test "whatever testers do, the log has each event, ten refusals and a count" (steps: Steps)
+    with scenarios {
+  with_bench(() => {
+    since = checkpoint()
+    var expected = ExpectedLog {}
+    for (tester, step) in steps { expected.take_step(tester, step) }
+
+    send_sigterm()
+    expected.settle()
+    expect messages(since) == expected.lines
   })
 }
 
