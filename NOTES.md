@@ -1,10 +1,10 @@
 # Notes
 
 ## Open questions
-- **Should the log have a limit for each tester?** The spec sets none, so there's none. A tester who repeats `key` with no seed writes tens of megabytes of log a second, which can fill a disk. And the bench doesn't wait for its log, so if that falls behind, real unlocks and power cycles go unlogged. The alternative is to slow such a tester down, or to log a count of its repeats.
+None.
 
 ## Rules that must always hold
-1. The expected key and the workshop secret are never sent or logged. No reply or log line depends on them, apart from whether a key was right.
+1. The expected key and the workshop secret are never sent or logged. No reply, and nothing in the log, depends on the secret or on any key, apart from whether a key was right.
 2. Nothing is written unless my current session is unlocked, and only the right key unlocks it.
 3. Each seed allows exactly one key attempt, and a new seed makes every earlier one invalid.
 4. From the third wrong key on, nobody gets a seed until the wait is over. Only the right key or a power cycle resets the count.
@@ -12,6 +12,8 @@
 6. A session that stays idle too long falls back to the default session and locks again.
 7. An accepted write changes just what it names, and a refused one changes nothing.
 8. The count and the wait that a reply shows are those that are enforced. The wait is rounded up to a whole millisecond.
+9. Between one event and the next, refusals add at most eleven lines to the log. An *event* is an unlock, a wrong key with any lockout that it starts, or a power cycle. A *refusal* is a refused key, or a seed that's refused in a lockout.
+10. Every refusal is accounted for exactly once, by its own line or in a count.
 
 ## Other rules
 - All testers share one control unit, with one count of wrong keys and one valid seed. So one tester's wrong keys make everyone wait, and one tester's new seed replaces another's. Each connection has its own session.
@@ -28,4 +30,4 @@
 - When the bench is full, a connection that hasn't sent a line yet may be closed to make room.
 - A line that's cut short by a dropped connection isn't carried out.
 - Commands and keys may be in either case, and a blank line gets no reply.
-- The log names a tester by IP address. It has each key's outcome, each lockout, each seed refused during one, and each power cycle. Lines that can't be written in time are dropped, and the log later says how many.
+- The log names a tester by IP address. A count of refusals names nobody.

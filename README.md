@@ -52,6 +52,16 @@ Each reply is one line, which begins with `ok` or `error CODE:`. Only `help` sen
 
 Any other line gets `unknown-command`. The server may say `line-too-long`, `silent`, `busy` or `shutting-down` as it closes a connection.
 
+## The log
+Every *event* is logged: an unlock, a wrong key with any lockout that it starts, and a power cycle.
+
+A *refusal* is a `key refused` or a `seed refused in lockout`. After the bench starts, and again after each event, the first ten refusals are logged, and further ones are only counted. Both kinds share the ten, and so do all testers. Unless it's 0, the count is logged just before the next event, or when SIGTERM or Ctrl-C stops the bench:
+
+    warn: refusals not logged count=490
+    info: power cycled tester="127.0.0.1"
+
+Events have no limit, and the bench doesn't wait for its log. So a tester who cycles the power without end can still flood it. Lines that can't be written in time are then dropped, and the log later says how many.
+
 ## What's proved, and what's tested
 Proved, for every request that the control unit handles:
 - **Sessions.** `session extended`, `session default` and `power-cycle` leave the session that they should, with no seed and no unlock. After the idle timeout or anyone's power cycle, a session's next request finds it in the default session and locked. Otherwise only a granted seed or a key attempt moves it. A refused seed or key gets a reason that's true.

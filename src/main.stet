@@ -6,8 +6,10 @@ import shared_state
 import tasks
 import server/listener
 import ./access { Gate }
+import ./audit
 import ./ecu { Ecu }
 import ./lockout { Policy, PositiveDuration }
+import ./refusals { Refusals, Tally }
 import ./secrecy
 import ./seed_key { Secret }
 import ./talk { Bench }
@@ -28,7 +30,7 @@ fn main() {
   Options { listen: address, idle_timeout, first_delay, max_delay } = cli.read<Options>("bench-ecu")
   secret = Secret.from_env()
   gate = Gate.new(idle_timeout, Policy { first_delay, ceiling: max_delay })
-  with Bench = shared_state.new(Ecu.new(gate)) {
+  with Bench = shared_state.new(Ecu.new(gate)), Refusals = Tally.new() {
     has_listened = listener.serve(
       address.host,
       address.port,
@@ -38,5 +40,6 @@ fn main() {
       talk.send_goodbye,
     )
     if not has_listened { tasks.quit(1) }
+    audit.settle_refusals()  // Every connection has ended, so no refusal can follow.
   }
 }
