@@ -13,7 +13,7 @@ None.
 7. An accepted write changes just what it names, and a refused one changes nothing.
 8. The count and the wait that a reply shows are those that are enforced. The wait is rounded up to a whole millisecond.
 9. Between one event and the next, refusals add at most eleven lines to the log. An *event* is an unlock, a wrong key with any lockout that it starts, or a power cycle. A *refusal* is a refused key, or a seed that's refused in a lockout.
-10. Every refusal is accounted for exactly once, by its own line or in a count.
+10. Every refusal is accounted for exactly once, by its own line or in a count, unless the bench is killed outright or its log drops lines.
 
 ## Other rules
 - All testers share one control unit, with one count of wrong keys and one valid seed. So one tester's wrong keys make everyone wait, and one tester's new seed replaces another's. Each connection has its own session.
@@ -31,3 +31,4 @@ None.
 - A line that's cut short by a dropped connection isn't carried out.
 - Commands and keys may be in either case, and a blank line gets no reply.
 - The log names a tester by IP address. A count of refusals names nobody.
+- SIGTERM and SIGINT give unfinished requests up to four seconds. SIGHUP closes every connection at once, and the bench then ends by that signal, unless it was started under `nohup`.

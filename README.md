@@ -55,10 +55,12 @@ Any other line gets `unknown-command`. The server may say `line-too-long`, `sile
 ## The log
 Every *event* is logged: an unlock, a wrong key with any lockout that it starts, and a power cycle.
 
-A *refusal* is a `key refused` or a `seed refused in lockout`. After the bench starts, and again after each event, the first ten refusals are logged, and further ones are only counted. Both kinds share the ten, and so do all testers. Unless it's 0, the count is logged just before the next event, or when SIGTERM or Ctrl-C stops the bench:
+A *refusal* is a `key refused` or a `seed refused in lockout`. After the bench starts, and again after each event, the first ten refusals are logged, and further ones are only counted. Both kinds share the ten, and so do all testers. Unless it's 0, the count is logged just before the next event, or when SIGTERM, SIGINT (Ctrl-C) or SIGHUP stops the bench:
 
     warn: refusals not logged count=490
     info: power cycled tester="127.0.0.1"
+
+The count is lost if the bench is killed outright, as by `kill -9`, `kill -USR1` or a second Ctrl-C while it's stopping.
 
 Events have no limit, and the bench doesn't wait for its log. So a tester who cycles the power without end can still flood it. Lines that can't be written in time are then dropped, and the log later says how many.
 

@@ -3,6 +3,7 @@ must only panic explicitly
 import cli
 import net
 import shared_state
+import sockets
 import tasks
 import server/listener
 import ./access { Gate }
@@ -31,15 +32,26 @@ fn main() {
   secret = Secret.from_env()
   gate = Gate.new(idle_timeout, Policy { first_delay, ceiling: max_delay })
   with Bench = shared_state.new(Ecu.new(gate)), Refusals = Tally.new() {
-    has_listened = listener.serve(
-      address.host,
-      address.port,
-      talk.listener_options(idle_timeout),
-      port => Console.line("listening on {address.line_with_port(port)}"),
-      connection => talk.serve_tester(edit connection, secret),
-      talk.send_goodbye,
+    has_listened = until_hangup(
+      () => listener.serve(
+        address.host,
+        address.port,
+        talk.listener_options(idle_timeout),
+        port => Console.line("listening on {address.line_with_port(port)}"),
+        connection => talk.serve_tester(edit connection, secret),
+        talk.send_goodbye,
+      )
     )
     if not has_listened { tasks.quit(1) }
     audit.settle_refusals()  // Every connection has ended, so no refusal can follow.
   }
+}
+
+// The listener stops itself at SIGTERM or Ctrl-C. A hangup, as when the bench's terminal is closed,
+// would end the process with its count of refusals unlogged. So this cancels `serve` instead, and
+// has the signal take effect when main returns.
+fn until_hangup(serve: fn() -> Bool) -> Bool {
+  sockets.receive_signals([:hup], signals => tasks.cancel_when(serve, () => {
+    if signals.next() is some(hangup) { Signals.exit_with_signal(hangup) }
+  }))
 }

@@ -5,6 +5,7 @@ import exec
 import net
 import settings
 import siphash
+import unix
 import server/listener { Connection }
 
 const secret_bytes: [u8; 16] = [0x5a; 16]
@@ -114,6 +115,19 @@ fn check_events_survive_flood(port: net.Port) {
   stop_bench(server)
 }
 
+fn check_count_logged_at(signal: unix.SignalKind, ending: exec.StopResult, port: net.Port) {
+  server = start_bench(port, log: :pipe)
+  socket = net.connect("127.0.0.1", port)
+  var tester = greeted_tester(socket), log = log_of(server)
+  for _ in 0..13 { exchange(edit tester, "key x", "error not-extended:") }
+
+  _ = Exec.signal(server, signal, false)
+  for _ in 0..10 { _ = read_reply(edit log, "warn: key refused ") }
+  expect_line(edit log, "warn: refusals not logged count=3")
+  expect_closed(edit log)
+  if exec.wait_for_end(server) != ending { panic("the server ended wrongly at {signal.name}") }
+}
+
 fn log_of(server: exec.Child) -> Connection {
   listener.wrap_outgoing(Exec.stream(server, :error) else panic("the log isn't a pipe"), 30s)
 }
@@ -122,4 +136,7 @@ fn main() {
   port = settings.port("PORT") else panic("PORT isn't set")
   check_many_testers(port)
   check_events_survive_flood(port)
+  check_count_logged_at(:term, :exited(0), port)
+  check_count_logged_at(:int, :exited(0), port)
+  check_count_logged_at(:hup, :killed(1), port)
 }
