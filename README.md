@@ -75,7 +75,8 @@ Proved, for every request that the control unit handles:
 
 Proved, of the code around the control unit:
 - Only those requests change it. Each is the one that was read from its tester's latest line, and no line is carried out twice. Each connection starts in the default session and keeps its own.
-- While a tester is served, each line that's sent is fixed text or the reply to its latest request, and what's logged is made from that reply and the tester's address.
+- While a tester is served, each line that's sent is fixed text or the reply to its latest request, and what's logged is made from that reply, the tester's address and the count of refusals. Only replies move that count.
+- Each reply goes to the log's code exactly once. There, a refusal gets one line or adds one to the count, and never both. It gets a line exactly when fewer than ten have had one since the last event. An event always gets its lines, and one more with the count unless that's 0, and the count then starts again. No other reply writes a line or starts a new ten.
 
 The compiler keeps the secret and the keys sealed inside src/seed_key.stet.
 
@@ -85,5 +86,6 @@ Only tested:
 - reading commands, the options and the secret, and the calibration values' names and limits
 - that keys agree with SipHash's test vector and OpenSSL, and that seeds don't repeat
 - the wording of replies, apart from the count and the wait, and that each request gets its reply
-- which events are logged, and what those lines say
+- what the log's lines say, apart from the number in a count, and that a count comes before its event
+- that the count is logged when a signal stops the bench, and that a flood of refusals makes a paused log drop nothing
 - opening and closing connections, and testers who act at the same time

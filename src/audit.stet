@@ -6,12 +6,33 @@ import ./ecu { Reply }
 import ./refusals { Refusals }
 
 pub fn log_reply(address: addr.Addr?, reply: Reply) uses Log, Refusals {
+  spec is_event = reply is :key(:unlocked | :wrong(_)) | :power_cycled
+  spec is_refusal = reply is :key(:refused(_)) | :seed(:locked_out(_))
+  spec starts_lockout = reply is :key(:wrong(penalty)) and penalty.wait > 0s
+
+  // Each refusal goes into the tally once, and only an event starts a new ten.
+  claim Refusals.add.calls.size == if is_refusal { 1 } else { 0 }
+  claim settle_refusals.calls.size == if is_event { 1 } else { 0 }
+  claim never uses Refusals.restart except [settle_refusals]
+
+  // An event always gets its lines, beside any count. Anything else needs room in the ten.
+  claim logging.log.calls.size
+    == if is_event {
+      (if starts_lockout { 2 } else { 1 }) + if Refusals.restart returned 0 { 0 } else { 1 }
+    } else if Refusals.add returned true {
+      1
+    } else {
+      0
+    }
+
+  claim never uses Log except [logging.log]
+
   tester: (LogLine, LogLine) =
     ("tester", if address is some(known) { "{known}" } else { "unknown" })
   match reply {
     :key(:unlocked) => {
       settle_refusals()
-      logging.info("unlocked", [tester])
+      logging.log(:info, "unlocked", [tester])
     }
     :key(:wrong(penalty)) => {
       settle_refusals()
@@ -20,10 +41,10 @@ pub fn log_reply(address: addr.Addr?, reply: Reply) uses Log, Refusals {
     }
     :power_cycled => {
       settle_refusals()
-      logging.info("power cycled", [tester])
+      logging.log(:info, "power cycled", [tester])
     }
     :key(:refused(refusal)) => if Refusals.add() {
-      logging.warn("key refused", [tester, ("reason", "{refusal.name}")])
+      logging.log(:warn, "key refused", [tester, ("reason", "{refusal.name}")])
     }
     :seed(:locked_out(penalty)) => if Refusals.add() {
       log_penalty("seed refused in lockout", tester, penalty)
@@ -36,6 +57,13 @@ pub fn log_reply(address: addr.Addr?, reply: Reply) uses Log, Refusals {
 // Logs the count of refusals that got no line, and starts a new ten. It's called just before each
 // event's line, and when the bench stops.
 pub fn settle_refusals() uses Log, Refusals {
+  // The count that's taken from the tally is the one that's logged, unless it's 0.
+  claim Refusals.restart.calls.size == 1
+  claim logging.log.calls.size == if Refusals.restart returned 0 { 0 } else { 1 }
+  claim before logging.log(_, _, _, numbers) {
+    last Refusals.restart returned taken and numbers.size == 1 and numbers[0].1 == taken
+  }
+
   count = Refusals.restart()
   if count > 0 {
     logging.log(:warn, "refusals not logged", numbers: [("count", count)])

@@ -18,6 +18,9 @@ import ./talk { Bench }
 // Every change to the control unit is a tester's request, so the claims of `Ecu.handle` cover it.
 claim never uses Bench except [talk.ask_ecu]
 
+// Only audit.stet touches the tally of refusals, and no tester can reach it but through a reply.
+claim never uses Refusals except [audit.log_reply, audit.settle_refusals]
+
 // Simulates an engine control unit for testers, who reach it over a line protocol.
 data Options is cli.Cli {
   listen: net.Address,                   // where testers connect

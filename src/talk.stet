@@ -7,6 +7,7 @@ import ./access { Session }
 import ./audit
 import ./ecu { Ecu, Reply, Request }
 import ./protocol
+import ./refusals { Refusals }
 import ./seed_key { Secret }
 
 const max_line_size = 1_024
@@ -43,6 +44,12 @@ pub fn serve_tester(edit connection: listener.Connection, secret: Secret) {
   claim before audit.log_reply(_, logged) {
     last ask_ecu returned reply and identical(logged, reply)
   }
+
+  // Each reply is given to the log exactly once, before it's sent or another line is read.
+  claim before audit.log_reply { ask_ecu.calls.size == audit.log_reply.calls.size + 1 }
+  claim before send_line { ask_ecu.calls.size == audit.log_reply.calls.size }
+  claim before listener.Connection.read_line { ask_ecu.calls.size == audit.log_reply.calls.size }
+  claim never uses Refusals except [audit.log_reply]
 
   claim never uses Log except [audit.log_reply, shared_state.change]
   claim never uses Stdout
