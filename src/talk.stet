@@ -138,6 +138,14 @@ fn send_line(edit connection: listener.Connection, line: Str) {
 
 // The listener calls this whenever a connection ends, unless serve_tester returned normally.
 pub fn send_goodbye(socket: net.Conn, reason: listener.EndReason) {
+  // A tester who is cut off is told why, unless it has gone or may be partway through a reply.
+  claim Net.write.calls.size == if reason is :stopped(_) | :closed | :aborted { 0 } else { 1 }
+  claim before Net.write(_, bytes) {
+    if reason is :full {
+      bytes == "error busy: the bench has too many connections\n".bytes
+    }
+  }
+
   farewell = match reason {
     :full => "error busy: the bench has too many connections"
     :idle => "error silent: closing a connection that isn't in use"

@@ -58,12 +58,16 @@ fn check_seeds_differ(edit testers: [Connection]) {
   }
 }
 
-fn start_bench(port: net.Port, log: exec.Stdio = :inherit) -> exec.Child {
+fn start_bench(
+  port: net.Port,
+  log: exec.Stdio = :inherit,
+  take limits: List<exec.ResourceLimit> = [],
+) -> exec.Child {
   program = Env.get("PROGRAM") else panic("PROGRAM isn't set")
   options: List<Text> = ["--idle-timeout", "10m", "--first-delay", "10m"]
   command = exec.any_program(program, ["--listen", "127.0.0.1:{port}"] + options)
   secret = exec.Variable { name: "WORKSHOP_SECRET", value: codec.hex(secret_bytes) }
-  start = exec.Start { env: [secret], output: :pipe, error: log }
+  start = exec.Start { env: [secret], output: :pipe, error: log, limits }
   :started(server) = exec.start(command, start) else panic("the server didn't start")
   if Exec.stream(server, :output)?.next() is none { panic("the server didn't start") }
   server
@@ -128,6 +132,27 @@ fn check_count_logged_at(signal: unix.SignalKind, ending: exec.StopResult, port:
   if exec.wait_for_end(server) != ending { panic("the server ended wrongly at {signal.name}") }
 }
 
+// With 256 open files, the bench has room for 160 testers.
+fn check_full_bench(port: net.Port) {
+  server =
+    start_bench(port, limits: [exec.ResourceLimit { resource: :files, soft: 256, hard: 256 }])
+  var sockets = List<net.Conn>(), testers = List<Connection>()
+  for _ in 0..160 {
+    socket = net.connect("127.0.0.1", port)
+    var tester = greeted_tester(socket)
+    exchange(edit tester, "ping", "ok pong")
+    sockets.push(socket)
+    testers.push(tester)
+  }
+
+  socket = net.connect("127.0.0.1", port)
+  var latecomer = listener.wrap_outgoing(socket.id(), 30s)
+  expect_line(edit latecomer, "error busy: the bench has too many connections")
+  expect_closed(edit latecomer)
+  exchange(edit testers[0], "ping", "ok pong")
+  stop_bench(server)
+}
+
 fn log_of(server: exec.Child) -> Connection {
   listener.wrap_outgoing(Exec.stream(server, :error) else panic("the log isn't a pipe"), 30s)
 }
@@ -135,6 +160,7 @@ fn log_of(server: exec.Child) -> Connection {
 fn main() {
   port = settings.port("PORT") else panic("PORT isn't set")
   check_many_testers(port)
+  check_full_bench(port)
   check_events_survive_flood(port)
   check_count_logged_at(:term, :exited(0), port)
   check_count_logged_at(:int, :exited(0), port)
