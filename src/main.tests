@@ -498,6 +498,33 @@ test "all testers share the ten, and a shutdown logs the count" with scenarios {
   })
 }
 
+test "a refusal during a shutdown is in its one count" with scenarios {
+  with_bench(() => {
+    since = checkpoint()
+    ask_repeatedly("ann", "key x", 11, not_extended)
+    _ = write_bytes("ann", "key", 1s)
+    _ = tasks.all(send_sigterm, () => {
+      wait(1s)
+      expect ask("ann", " x").starts_with(not_extended)
+    })
+
+    expect since.log_lines() == repeated(key_refused, 10) + ["warn: refusals not logged count=2"]
+  })
+}
+
+test "testers who are refused at the same time share the ten and the count" with scenarios {
+  with_bench(() => {
+    since = checkpoint()
+    _ = simulate(only: [], () => tasks.map_index(4, i => {
+      for _ in 0..3 { ask_repeatedly("tester-{i}", "key x", 2, not_extended) }
+    }))
+
+    expect ask("ann", "power-cycle") == "ok power cycled"
+    expect since.log_lines()
+      == repeated(key_refused, 10) + ["warn: refusals not logged count=14", power_cycled]
+  })
+}
+
 type Tester = ann | bob
 type Times = Int where 1 <= it <= 25
 
@@ -718,6 +745,17 @@ test "replies and the log are the same whatever the secret is" with scenarios {
   expect observed == observe(:second, script)
   expect observed.replies.has("ok idle-speed 900") == way_in.has("key RIGHT")
   expect observed.log.any(line => line.contains("lockout started")) == way_in.has("key WRONG")
+}
+
+test "a count of refusals is the same whatever the secret and the refused keys are" with scenarios {
+  var script: List<(Str, Str)> = [("ann", "session extended"), ("ann", "seed")]
+  for _ in 0..5 {
+    script.append([("bob", "key RIGHT"), ("bob", "key WRONG"), ("bob", "key SECRET")])
+  }
+
+  observed = observe(:first, script)
+  expect observed == observe(:second, script)
+  expect observed.log.last() == "warn: refusals not logged count=5"
 }
 
 type Ending = idle | new_session | default_session | reconnect | own_power_cycle | other_power_cycle
