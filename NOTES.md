@@ -21,7 +21,7 @@ None.
 - A power cycle also ends a wait that's running. Calibration values and fault codes survive it.
 - Nothing is saved. Restarting the server brings back the factory's values, three stored fault codes and a count of 0.
 - A seed belongs to the session that asked for it, and ends with that session.
-- Any one word after `key` uses up the seed, and counts as a wrong key unless it's right. A key that's sent without a valid seed isn't compared or counted.
+- Any one word after `key` uses up the seed, and counts as a wrong key unless it's right. A key that's sent without a valid seed isn't compared, and doesn't count as wrong.
 - The wait runs from the wrong key. Asking for a seed during it doesn't extend it, and a session that's already unlocked stays so.
 - If the ceiling is below the first delay, every wait is the ceiling.
 - A session lapses as soon as it has been idle for the whole timeout, with no notice. Any request keeps it alive, even a refused one, but `help`, a blank line and a line that can't be understood don't.

@@ -77,7 +77,7 @@ Proved, of the code around the control unit:
 - Only those requests change it. Each is the one that was read from its tester's latest line, and no line is carried out twice. Each connection starts in the default session and keeps its own.
 - While a tester is served, each line that's sent is fixed text or the reply to its latest request, and what's logged is made from that reply, the tester's address and the count of refusals. Only replies move that count.
 - Each reply goes to the log's code exactly once. There, a refusal gets one line or adds one to the count, and never both. It gets a line exactly when fewer than ten have had one since the last event. An event always gets its lines, and one more with the count unless that's 0, and the count then starts again. No other reply writes a line or starts a new ten.
-- When the listener turns a tester away because the bench is full, the `busy` line is written to it. That it does so, and that the line arrives, is only tested.
+- The `busy` line is written to a tester whom the listener turns away from a full bench. The listener's part, and the line's arrival, are only tested.
 
 The compiler keeps the secret and the keys sealed inside src/seed_key.stet.
 

@@ -18,7 +18,7 @@ import ./talk { Bench }
 // Every change to the control unit is a tester's request, so the claims of `Ecu.handle` cover it.
 claim never uses Bench except [talk.ask_ecu]
 
-// Only audit.stet touches the tally of refusals, and no tester can reach it but through a reply.
+// Nothing takes from the count of refusals without logging it.
 claim never uses Refusals except [audit.log_reply, audit.settle_refusals]
 
 // Simulates an engine control unit for testers, who reach it over a line protocol.
@@ -54,6 +54,10 @@ fn main() {
 // would end the process with its count of refusals unlogged. So this cancels `serve` instead, and
 // has the signal take effect when main returns.
 fn until_hangup(serve: fn() -> Bool) -> Bool {
+  // All the while that the bench serves, only a reply moves the tally. So no connection's start or
+  // end, and no timer, starts a new ten.
+  claim never uses Refusals except [audit.log_reply]
+
   sockets.receive_signals([:hup], signals => tasks.cancel_when(serve, () => {
     if signals.next() is some(hangup) { Signals.exit_with_signal(hangup) }
   }))

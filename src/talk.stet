@@ -7,7 +7,6 @@ import ./access { Session }
 import ./audit
 import ./ecu { Ecu, Reply, Request }
 import ./protocol
-import ./refusals { Refusals }
 import ./seed_key { Secret }
 
 const max_line_size = 1_024
@@ -49,7 +48,6 @@ pub fn serve_tester(edit connection: listener.Connection, secret: Secret) {
   claim before audit.log_reply { ask_ecu.calls.size == audit.log_reply.calls.size + 1 }
   claim before send_line { ask_ecu.calls.size == audit.log_reply.calls.size }
   claim before listener.Connection.read_line { ask_ecu.calls.size == audit.log_reply.calls.size }
-  claim never uses Refusals except [audit.log_reply]
 
   claim never uses Log except [audit.log_reply, shared_state.change]
   claim never uses Stdout
