@@ -5,26 +5,32 @@ None.
 
 ## Rules that must always hold
 1. The expected key and the workshop secret are never sent or logged. No reply, and nothing in the log, depends on the secret or on any key, apart from whether a key was right.
-2. Nothing is written unless my current session is unlocked, and only the right key unlocks it.
+2. Nothing is written, staged, applied or undone unless my current session is unlocked, and only the right key unlocks it.
 3. Each seed allows exactly one key attempt, and a new seed makes every earlier one invalid.
 4. From the third wrong key on, nobody gets a seed until the wait is over. Only the right key or a power cycle resets the count.
 5. The wait doubles with each further wrong key. It never shrinks as the count grows, and never exceeds the ceiling.
 6. A session that stays idle too long falls back to the default session and locks again.
-7. An accepted write changes just what it names, and a refused one changes nothing.
+7. An accepted `write`, `apply` or `clear-faults` changes just the values or the fault codes that it names. A refused `write`, `stage`, `apply`, `undo` or `clear-faults` changes nothing, and keeps the draft.
 8. The count and the wait that a reply shows are those that are enforced. The wait is rounded up to a whole millisecond.
-9. Between one event and the next, refusals add at most eleven lines to the log. An *event* is an unlock, a wrong key with any lockout that it starts, or a power cycle. A *refusal* is a refused key, or a seed that's refused in a lockout.
+9. Between one event and the next, refusals add at most eleven lines to the log. An *event* is an unlock, a wrong key with any lockout that it starts, a power cycle, a change (rule 11) or an accepted `clear-faults`. A *refusal* is a refused key, or a seed that's refused in a lockout.
 10. Every refusal is accounted for exactly once, by its own line or in a count, unless the bench is killed outright or its log drops lines.
+11. A *change* is an accepted `write`, `apply` or `undo`. Each adds 1 to the revision and logs one line, even if every value stays the same. Nothing else moves the revision.
+12. A draft goes in whole or not at all, and only at the revision that its tester named. Nobody ever sees part of one applied.
+13. Only its own session sees a draft, and no draft outlives its session.
+14. An undo restores exactly the values from before the change that it takes back, and only at the revision that its tester named. It takes back the latest `write` or `apply` that hasn't been taken back, of the 16 at most that the unit remembers.
 
 ## Other rules
 - All testers share one control unit, with one count of wrong keys and one valid seed. So one tester's wrong keys make everyone wait, and one tester's new seed replaces another's. Each connection has its own session.
 - Any tester may cycle the power, since rigs need to test that themselves.
-- A power cycle also ends a wait that's running. Calibration values and fault codes survive it.
-- Nothing is saved. Restarting the server brings back the factory's values, three stored fault codes and a count of 0.
+- A power cycle also ends a wait that's running. Calibration values, fault codes, the revision and the changes that can be undone survive it.
+- Nothing is saved. Restarting the server brings back the factory's values, three stored fault codes, a count of 0 and revision 0, with nothing to undo.
 - A seed belongs to the session that asked for it, and ends with that session.
 - Any one word after `key` uses up the seed, and counts as a wrong key unless it's right. A key that's sent without a valid seed isn't compared, and doesn't count as wrong.
 - The wait runs from the wrong key. Asking for a seed during it doesn't extend it, and a session that's already unlocked stays so.
 - If the ceiling is below the first delay, every wait is the ceiling.
-- A session lapses as soon as it has been idle for the whole timeout, with no notice. Any request keeps it alive, even a refused one, but `help`, a blank line and a line that can't be understood don't.
+- A session lapses as soon as it has been idle for the whole timeout, with no notice. Any request keeps it alive, even a refused one, but `help`, a blank line and a line that can't be understood don't. That includes one that gets `unknown-parameter` or `bad-value`.
+- A value or a revision that doesn't fit in a signed 64-bit number gets `bad-value`.
+- A staged value counts even if it equals the live one, so such a draft can be applied.
 - A connection is closed once it has been silent for an hour more than the idle timeout, if a line has over 1,024 bytes, or if its replies back up unread for a minute. A line that can't be understood leaves it open.
 - One machine may take every connection. There's no limit for each address.
 - When the bench is full, a connection that hasn't sent a line yet may be closed to make room.
