@@ -44,6 +44,7 @@ Each reply is one line, which begins with `ok` or `error CODE:`. Only `help` sen
 | `ping` | Keeps the session alive | |
 | `read NAME` | Shows `idle-speed`, `rev-limit`, `fuel-trim` or `fan-start` | `unknown-parameter` |
 | `write NAME VALUE` | Sets one of them | `unknown-parameter`, `bad-value`, `locked`, `out-of-range` |
+| `calibration` | Shows the revision and all four values, as they stand at one moment | |
 | `faults` | Lists the stored fault codes | |
 | `clear-faults` | Clears them | `locked` |
 | `power-cycle` | Ends every tester's session, and resets the count of wrong keys | |

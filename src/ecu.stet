@@ -1,8 +1,9 @@
 // The simulated engine control unit, which all testers share.
 import codec
 import ./access { Gate, KeyAnswer, Penalty, SeedAnswer, Session, SessionKind, Stage }
+import ./calibration { Parameter }
 import ./lockout { doubled_delay }
-import ./memory { Memory, Parameter, Write, WriteAnswer, is_carried_out }
+import ./memory { Memory, Snapshot, Write, WriteAnswer, is_carried_out }
 import ./seed_key { Key, Secret }
 
 pub type Request =
@@ -12,6 +13,7 @@ pub type Request =
   | seed
   | key(Key)
   | read(Parameter)
+  | calibration
   | faults
   | write(Write)
   | power_cycle
@@ -25,6 +27,7 @@ pub type Reply =
   | seed(SeedAnswer)
   | key(KeyAnswer)
   | value(Parameter, Int)
+  | calibration(Snapshot)
   | faults(List<Text>)
   | write(WriteAnswer)
   | locked
@@ -129,6 +132,7 @@ pub fn Ecu.handle(
 
   // Anyone, at any stage, reads what's stored.
   claim if request is :read(parameter) { result == :value(parameter, @memory.value(parameter)) }
+  claim if request is :calibration { result == :calibration(@memory.snapshot()) }
   claim if request is :faults { result is :faults(codes) and codes == @memory.faults }
 
   // The right key for the session's own seed unlocks it, and nothing else does.
@@ -201,6 +205,7 @@ pub fn Ecu.handle(
     :seed => :seed(@gate.request_seed(edit session, now))
     :key(key) => :key(@gate.try_key(edit session, key, secret, now))
     :read(parameter) => :value(parameter, @memory.value(parameter))
+    :calibration => :calibration(@memory.snapshot())
     :faults => :faults(@memory.faults)
     :write(write) => if session.stage is :unlocked { :write(@memory.apply(write)) } else { :locked }
     :power_cycle => {

@@ -326,6 +326,26 @@ test "a write changes its own value alone, and a refused one changes nothing" wi
   })
 }
 
+const factory_values = "idle-speed=800 rev-limit=6500 fuel-trim=0 fan-start=96"
+
+fn expect_calibration(revision: Int, values: Str) {
+  expect ask("reader", "calibration") == "ok calibration revision={revision} {values}"
+}
+
+test "every accepted write makes a revision, even of the same value" with scenarios {
+  with_bench(() => {
+    expect_calibration(0, factory_values)
+    unlock("ann")
+    expect ask("ann", "write idle-speed 800") == "ok idle-speed 800"
+    expect_calibration(1, factory_values)
+    expect ask("ann", "write fuel-trim -5") == "ok fuel-trim -5"
+    expect_calibration(2, "idle-speed=800 rev-limit=6500 fuel-trim=-5 fan-start=96")
+
+    _ = ask("ann", "write fuel-trim 26\nclear-faults\npower-cycle\nwrite fuel-trim 1")
+    expect_calibration(2, "idle-speed=800 rev-limit=6500 fuel-trim=-5 fan-start=96")
+  })
+}
+
 test "a line that a dropped connection cuts short isn't carried out" with scenarios {
   with_bench(() => {
     unlock("ann")
@@ -345,6 +365,7 @@ test "a restart brings back the factory's state" with scenarios {
     send_sigterm()
     scenarios.start([])
     expect_only_change("fan-start", 96)
+    expect_calibration(0, factory_values)
     expect ask("reader", "status") == "ok session=default access=locked failures=0 wait-ms=0"
   })
 }
@@ -537,6 +558,7 @@ table Remark   | line: Str {
   ping         | "ping"
   status       | "status"
   look         | "read idle-speed"
+  calibration  | "calibration"
   faults       | "faults"
   write        | "write idle-speed 900"
   write_wildly | "write idle-speed 1"
@@ -703,6 +725,7 @@ const probes: List<Str> = [
   "ping",
   "status",
   "read idle-speed",
+  "calibration",
   "faults",
   "write idle-speed 900",
   "write idle-speed 1",

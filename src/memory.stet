@@ -1,31 +1,33 @@
-// What the control unit stores: calibration values and fault codes.
+// What the control unit stores: its calibration and its fault codes.
+import ./calibration { Calibration, Parameter }
 
-pub table Parameter | label: Str   | low: Int | high: Int | factory: Int | unit: Str {
-  idle_speed        | "idle-speed" | 600      | 1_200     | 800          | "rpm"
-  rev_limit         | "rev-limit"  | 4_000    | 7_500     | 6_500        | "rpm"
-  fuel_trim         | "fuel-trim"  | -25      | 25        | 0            | "percent"
-  fan_start         | "fan-start"  | 85       | 115       | 96           | "degrees Celsius"
+// The calibration as it stands at one moment, and how many changes led to it.
+pub data Snapshot { revision: Size, calibration: Calibration }
+
+pub type Memory {
+  pub readonly revision: Size = 0,
+  pub readonly calibration: Calibration,
+  pub readonly faults: List<Text>,
 }
-
-pub fn Parameter.from_label(label: Str) -> Parameter? {
-  Parameter.all.first_where(parameter => parameter.label == label)
-}
-
-// `changed` has the calibration values that replace the factory's.
-pub type Memory { changed: Map<Parameter, Int> = Map(), pub readonly faults: List<Text> }
-  claim every parameter, value in @changed { parameter.low <= value <= parameter.high }
 
 // The unit comes with a few stored faults, so that testers have something to clear.
 pub fn Memory.new() -> Memory {
   claim every parameter: Parameter { result.value(parameter) == parameter.factory }
+  claim result.revision == 0
 
-  Memory { faults: ["P0117", "P0171", "P0301"] }
+  Memory { calibration: Calibration.factory(), faults: ["P0117", "P0171", "P0301"] }
 }
 
 pub fn Memory.value(self, parameter: Parameter) -> Int {
   claim parameter.low <= result <= parameter.high
 
-  @changed.get(parameter) else parameter.factory
+  @calibration.value(parameter)
+}
+
+pub fn Memory.snapshot(self) -> Snapshot {
+  claim result.revision == @revision and result.calibration == @calibration
+
+  Snapshot { revision: @revision, calibration: @calibration }
 }
 
 pub type Write = calibrate(Parameter, Int) | clear_faults
@@ -45,13 +47,13 @@ pub spec fn is_carried_out(
         after.value(other) == if other == parameter { value } else { before.value(other) }
       }
 
-      answer == :calibrated(parameter, value) and has_values and after.faults == before.faults
+      answer == :calibrated(parameter, value)
+        and has_values
+        and after.revision == before.revision + 1
+        and after.faults == before.faults
     }
     :calibrate(parameter, _) => answer == :out_of_range(parameter) and identical(after, before)
-    :clear_faults => {
-      has_values = every parameter: Parameter { after.value(parameter) == before.value(parameter) }
-      answer is :faults_cleared and has_values and after.faults.is_empty()
-    }
+    :clear_faults => answer is :faults_cleared and identical(after, Memory { ..before, faults: [] })
   }
 }
 
@@ -60,8 +62,9 @@ pub fn Memory.apply(edit self, write: Write) -> WriteAnswer {
 
   match write {
     :calibrate(parameter, value) => {
-      if not (parameter.low <= value <= parameter.high) { return :out_of_range(parameter) }
-      @changed[parameter] = value
+      if not parameter.allows(value) { return :out_of_range(parameter) }
+      @calibration.set(parameter, value)
+      @revision += 1
       :calibrated(parameter, value)
     }
     :clear_faults => {

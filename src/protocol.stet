@@ -1,7 +1,8 @@
 // The text of the line protocol. No reply repeats what a tester typed, since that may be a key.
 import ./access { Penalty, Refusal }
+import ./calibration { Parameter }
 import ./ecu { Reply, Request, Status }
-import ./memory { Parameter }
+import ./memory { Snapshot }
 import ./seed_key { Key }
 
 pub type Command = blank | help | quit | request(Request)
@@ -27,6 +28,7 @@ pub fn parse(line: [u8]) -> Command fails BadLine {
     ["seed"] => :request(:seed)
     ["key", word] => :request(:key(Key.offered(word)))
     ["read", name] => :request(:read(parse_parameter(name)))
+    ["calibration"] => :request(:calibration)
     ["faults"] => :request(:faults)
     ["write", name, digits] => {
       parameter = parse_parameter(name)
@@ -60,6 +62,7 @@ pub fn format(reply: Reply) -> Text {
     :seed(:refused(refusal)) | :key(:refused(refusal)) => format_refusal(refusal)
     :value(parameter, value) | :write(:calibrated(parameter, value)) =>
       "ok {parameter.label} {value}"
+    :calibration(snapshot) => format_calibration(snapshot)
     :faults(codes) => "ok faults {if codes.is_empty() { "none" } else { codes.join(" ") }}"
     :write(:faults_cleared) => "ok faults cleared"
     :write(:out_of_range(parameter)) =>
@@ -67,6 +70,12 @@ pub fn format(reply: Reply) -> Text {
     :locked => "error locked: unlock this session with a seed and its key first"
     :power_cycled => "ok power cycled"
   }
+}
+
+fn format_calibration(snapshot: Snapshot) -> Text {
+  values =
+    Parameter.all.map(parameter => "{parameter.label}={snapshot.calibration.value(parameter)}")
+  "ok calibration revision={snapshot.revision} {values.join(" ")}"
 }
 
 fn format_range(parameter: Parameter) -> Text {
@@ -103,6 +112,7 @@ const command_help = """
   # status            show this session, the wrong keys and the wait
   # ping              keep this session alive
   # read NAME         show a calibration value
+  # calibration       show the revision and all four values
   # write NAME VALUE  set a calibration value, if this session is unlocked
   # faults            list the stored fault codes
   # clear-faults      clear them, if this session is unlocked
