@@ -45,6 +45,9 @@ Each reply is one line, which begins with `ok` or `error CODE:`. Only `help` sen
 | `read NAME` | Shows `idle-speed`, `rev-limit`, `fuel-trim` or `fan-start` | `unknown-parameter` |
 | `write NAME VALUE` | Sets one of them | `unknown-parameter`, `bad-value`, `locked`, `out-of-range` |
 | `calibration` | Shows the revision and all four values, as they stand at one moment | |
+| `stage NAME VALUE` | Puts a value in this session's draft, replacing any earlier one for that name | `unknown-parameter`, `bad-value`, `locked`, `out-of-range` |
+| `draft` | Lists the staged values | |
+| `discard` | Empties the draft | |
 | `faults` | Lists the stored fault codes | |
 | `clear-faults` | Clears them | `locked` |
 | `power-cycle` | Ends every tester's session, and resets the count of wrong keys | |

@@ -1,4 +1,5 @@
 // Security access: each tester's session, and the gate that decides what it may do.
+import ./calibration { Draft, Parameter, StageAnswer }
 import ./lockout { Policy, PositiveDuration, doubled_delay }
 import ./seed_key { Key, Secret, Seed }
 
@@ -11,7 +12,10 @@ pub type Session {
   pub readonly stage: Stage = :default,
   pub readonly last_heard: MonotonicTime = MonotonicTime.distant_past(),
   pub readonly power_cycles: Int = 0,  // the gate's count at the last request
+  pub readonly draft: Draft = Draft.new(),
 }
+  // Only an unlocked session holds staged values, so none is left for the next one to find.
+  claim @stage is :unlocked or @draft.is_empty()
 
 pub fn Session.new() -> Session {
   claim result.stage is :default
@@ -21,12 +25,22 @@ pub fn Session.new() -> Session {
 
 pub type SessionKind = default | extended
 
+// Ends the current session, and its draft with it.
 pub fn Session.start(edit self, kind: SessionKind) {
+  @discard_draft()
   @stage = match kind {
     :default => :default
     :extended => :locked
   }
 }
+
+pub fn Session.stage_value(edit self, parameter: Parameter, value: Int) -> StageAnswer {
+  proved require @stage is :unlocked
+
+  @draft.stage(parameter, value)
+}
+
+pub fn Session.discard_draft(edit self) { @draft = Draft.new() }
 
 pub type Refusal = not_extended | already_unlocked | no_seed
 
@@ -75,7 +89,7 @@ pub fn Gate.penalty(self, now: MonotonicTime) -> Penalty {
 // lapsed can do nothing before its next request.
 pub fn Gate.resume(self, edit session: Session, now: MonotonicTime) {
   is_idle = now - session.last_heard >= @idle_timeout
-  if is_idle or session.power_cycles != @power_cycles { session.stage = :default }
+  if is_idle or session.power_cycles != @power_cycles { session.start(:default) }
   session.last_heard = now
   session.power_cycles = @power_cycles
 }
@@ -85,7 +99,7 @@ pub fn Gate.cycle_power(edit self, edit session: Session) {
   @power_cycles += 1
   @failures = 0
   @open_seed = none
-  session.stage = :default
+  session.start(:default)
 }
 
 pub fn Gate.request_seed(edit self, edit session: Session, now: MonotonicTime) -> SeedAnswer {

@@ -50,7 +50,7 @@ pub fn log_reply(address: addr.Addr?, reply: Reply) uses Log, Refusals {
       log_penalty("seed refused in lockout", tester, penalty)
     }
     :seed(:granted(_) | :refused(_)) | :pong | :status(_) | :session_started(_) => {}
-    :value(_, _) | :calibration(_) | :faults(_) | :write(_) | :locked => {}
+    :value(_, _) | :calibration(_) | :faults(_) | :write(_) | :stage(_) | :draft(_) | :locked => {}
   }
 }
 

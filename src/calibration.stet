@@ -1,4 +1,4 @@
-// A calibration: four values that belong together.
+// A calibration: four values that belong together, and a draft of changes to them.
 import arrays
 
 pub table Parameter | label: Str   | low: Int | high: Int | factory: Int | unit: Str {
@@ -34,4 +34,24 @@ pub fn Calibration.set(edit self, parameter: Parameter, value: Int) {
   proved require parameter.low <= value <= parameter.high
 
   @values[Int(parameter)] = value
+}
+
+// The values that one session has staged, in the table's order.
+pub type Draft { values: [Int?; parameter_count] = [none; parameter_count] }
+  claim every parameter: Parameter {
+    if @values[Int(parameter)] is some(value) { parameter.low <= value <= parameter.high }
+  }
+
+pub fn Draft.new() -> Draft { Draft {} }
+
+pub fn Draft.value(self, parameter: Parameter) -> Int? { @values[Int(parameter)] }
+
+pub fn Draft.is_empty(self) -> Bool { @values.all(value => value is none) }
+
+pub type StageAnswer = staged(Parameter, Int) | out_of_range(Parameter)
+
+pub fn Draft.stage(edit self, parameter: Parameter, value: Int) -> StageAnswer {
+  if not parameter.allows(value) { return :out_of_range(parameter) }
+  @values[Int(parameter)] = value
+  :staged(parameter, value)
 }

@@ -1,7 +1,7 @@
 // The simulated engine control unit, which all testers share.
 import codec
 import ./access { Gate, KeyAnswer, Penalty, SeedAnswer, Session, SessionKind, Stage }
-import ./calibration { Parameter }
+import ./calibration { Draft, Parameter, StageAnswer }
 import ./lockout { doubled_delay }
 import ./memory { Memory, Snapshot, Write, WriteAnswer, is_carried_out }
 import ./seed_key { Key, Secret }
@@ -16,6 +16,9 @@ pub type Request =
   | calibration
   | faults
   | write(Write)
+  | stage(Parameter, Int)
+  | draft
+  | discard
   | power_cycle
 
 pub data Status { stage: Stage, penalty: Penalty }
@@ -30,6 +33,8 @@ pub type Reply =
   | calibration(Snapshot)
   | faults(List<Text>)
   | write(WriteAnswer)
+  | stage(StageAnswer)
+  | draft(Draft)
   | locked
   | power_cycled
 
@@ -124,7 +129,8 @@ pub fn Ecu.handle(
     }
   }
 
-  claim if result is :write(_) | :locked { request is :write(_) }
+  claim if result is :write(_) { request is :write(_) }
+  claim (result is :locked) == (request is :write(_) | :stage(_, _) and stage is not :unlocked)
   claim identical(@memory, old @memory) or (request is :write(_) and stage is :unlocked)
 
   // Nothing changes behind a tester's back: only a reply that reports a write comes with one.
@@ -207,7 +213,14 @@ pub fn Ecu.handle(
     :read(parameter) => :value(parameter, @memory.value(parameter))
     :calibration => :calibration(@memory.snapshot())
     :faults => :faults(@memory.faults)
-    :write(write) => if session.stage is :unlocked { :write(@memory.apply(write)) } else { :locked }
+    :write(_) | :stage(_, _) if session.stage is not :unlocked => :locked
+    :write(write) => :write(@memory.apply(write))
+    :stage(parameter, value) => :stage(session.stage_value(parameter, value))
+    :draft => :draft(session.draft)
+    :discard => {
+      session.discard_draft()
+      :draft(session.draft)
+    }
     :power_cycle => {
       @gate.cycle_power(edit session)
       :power_cycled

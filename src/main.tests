@@ -346,6 +346,63 @@ test "every accepted write makes a revision, even of the same value" with scenar
   })
 }
 
+test "a draft keeps the latest value for each name, and only its session sees it" with scenarios {
+  with_bench(() => {
+    unlock("ann")
+    unlock("bob")
+    expect ask("ann", "draft") == "ok draft none"
+    expect ask("ann", "stage fuel-trim -5") == "ok staged fuel-trim -5"
+    expect ask("ann", "stage idle-speed 1000") == "ok staged idle-speed 1000"
+    expect ask("ann", "stage idle-speed 900") == "ok staged idle-speed 900"
+    expect ask("bob", "draft") == "ok draft none"
+    expect ask("ann", "read idle-speed") == "ok idle-speed 800"
+    expect ask("ann", "calibration") == "ok calibration revision=0 {factory_values}"
+
+    expect ask("bob", "discard") == "ok draft none"
+    expect ask("ann", "write idle-speed 700") == "ok idle-speed 700"
+    expect ask("ann", "draft") == "ok draft idle-speed=900 fuel-trim=-5"
+    expect ask("ann", "discard") == "ok draft none"
+    expect ask("ann", "draft") == "ok draft none"
+  })
+}
+
+test "stage is refused just as write is, and the draft is kept" with scenarios {
+  Calibration { name, low, high, .. } = calibrations[each(0..calibrations.size)]
+  with_bench(() => {
+    unlock("ann")
+    start_extended("bob")
+    for value in [low, high] {
+      expect ask("ann", "stage {name} {value}") == "ok staged {name} {value}"
+    }
+
+    for tester in ["ann", "bob", "cat"] {
+      for rest in ["boost x", "{name} x", "{name} {low - 1}", "{name} {high + 1}", "{name}"] {
+        refusal = ask(tester, "write {rest}")
+        expect refusal.starts_with("error ") and ask(tester, "stage {rest}") == refusal
+      }
+    }
+
+    for tester in ["bob", "cat"] {
+      expect ask(tester, "stage {name} {low}\ndraft") == "{locked}\nok draft none"
+    }
+
+    expect ask("ann", "draft") == "ok draft {name}={high}"
+  })
+}
+
+test "a draft ends with its session" with scenarios {
+  ending = each(Ending.all)
+  with_bench(() => {
+    unlock("ann")
+    expect ask("ann", "stage idle-speed 900") == "ok staged idle-speed 900"
+    end_session("ann", ending)
+    expect ask("ann", "draft") == "ok draft none"
+    unlock("ann")
+    expect ask("ann", "draft") == "ok draft none"
+    expect_calibration(0, factory_values)
+  })
+}
+
 test "a line that a dropped connection cuts short isn't carried out" with scenarios {
   with_bench(() => {
     unlock("ann")
@@ -562,6 +619,9 @@ table Remark   | line: Str {
   faults       | "faults"
   write        | "write idle-speed 900"
   write_wildly | "write idle-speed 1"
+  stage        | "stage fuel-trim 3"
+  draft        | "draft"
+  discard      | "discard"
   clear_faults | "clear-faults"
   nonsense     | "nonsense"
   power_cycle  | "power-cycle"
@@ -664,7 +724,8 @@ test "no key and no secret is sent or logged, wherever a tester types it" with s
     start_extended("ann")
     var keys: List<Text> = [secret_digits], replies = ""
     for before in [
-      "", "key x", "key 0 ", "read ", "write ", "write fuel-trim ", "session ", "key ",
+      "", "key x", "key 0 ", "read ", "write ", "write fuel-trim ", "stage ", "stage fuel-trim ",
+      "session ", "key ",
     ] {
       key = next_key("ann")
       keys.push(key)
@@ -729,6 +790,9 @@ const probes: List<Str> = [
   "faults",
   "write idle-speed 900",
   "write idle-speed 1",
+  "stage idle-speed 900",
+  "draft",
+  "discard",
   "clear-faults",
   "RIGHT",
   "SECRET",
@@ -736,6 +800,8 @@ const probes: List<Str> = [
   "read RIGHT",
   "write RIGHT 0",
   "write fuel-trim xRIGHT",
+  "stage RIGHT 0",
+  "stage fuel-trim xRIGHT",
   "session RIGHT",
   "seed",
   "key WRONG",

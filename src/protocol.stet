@@ -1,6 +1,6 @@
 // The text of the line protocol. No reply repeats what a tester typed, since that may be a key.
 import ./access { Penalty, Refusal }
-import ./calibration { Parameter }
+import ./calibration { Draft, Parameter }
 import ./ecu { Reply, Request, Status }
 import ./memory { Snapshot }
 import ./seed_key { Key }
@@ -30,11 +30,11 @@ pub fn parse(line: [u8]) -> Command fails BadLine {
     ["read", name] => :request(:read(parse_parameter(name)))
     ["calibration"] => :request(:calibration)
     ["faults"] => :request(:faults)
-    ["write", name, digits] => {
-      parameter = parse_parameter(name)
-      value = digits.to_int() else fail BadLine.bad_value
-      :request(:write(:calibrate(parameter, value)))
-    }
+    ["write", name, digits] =>
+      :request(:write(:calibrate(parse_parameter(name), parse_number(digits))))
+    ["stage", name, digits] => :request(:stage(parse_parameter(name), parse_number(digits)))
+    ["draft"] => :request(:draft)
+    ["discard"] => :request(:discard)
     ["clear-faults"] => :request(:write(:clear_faults))
     ["power-cycle"] => :request(:power_cycle)
     else => fail BadLine.unknown_command
@@ -44,6 +44,8 @@ pub fn parse(line: [u8]) -> Command fails BadLine {
 fn parse_parameter(name: Str) -> Parameter fails BadLine {
   Parameter.from_label(name) else fail BadLine.unknown_parameter
 }
+
+fn parse_number(digits: Str) -> Int fails BadLine { digits.to_int() else fail BadLine.bad_value }
 
 pub fn format(reply: Reply) -> Text {
   // The count and the wait reach the tester as the control unit gave them.
@@ -65,7 +67,9 @@ pub fn format(reply: Reply) -> Text {
     :calibration(snapshot) => format_calibration(snapshot)
     :faults(codes) => "ok faults {if codes.is_empty() { "none" } else { codes.join(" ") }}"
     :write(:faults_cleared) => "ok faults cleared"
-    :write(:out_of_range(parameter)) =>
+    :stage(:staged(parameter, value)) => "ok staged {parameter.label} {value}"
+    :draft(draft) => format_draft(draft)
+    :write(:out_of_range(parameter)) | :stage(:out_of_range(parameter)) =>
       "error out-of-range: {parameter.label} is {format_range(parameter)}"
     :locked => "error locked: unlock this session with a seed and its key first"
     :power_cycled => "ok power cycled"
@@ -76,6 +80,14 @@ fn format_calibration(snapshot: Snapshot) -> Text {
   values =
     Parameter.all.map(parameter => "{parameter.label}={snapshot.calibration.value(parameter)}")
   "ok calibration revision={snapshot.revision} {values.join(" ")}"
+}
+
+fn format_draft(draft: Draft) -> Text {
+  if draft.is_empty() { return "ok draft none" }
+  values = Parameter.all.filter_map(
+    parameter => draft.value(parameter).map(value => "{parameter.label}={value}")
+  )
+  "ok draft {values.join(" ")}"
 }
 
 fn format_range(parameter: Parameter) -> Text {
@@ -114,6 +126,9 @@ const command_help = """
   # read NAME         show a calibration value
   # calibration       show the revision and all four values
   # write NAME VALUE  set a calibration value, if this session is unlocked
+  # stage NAME VALUE  put a value in this session's draft, if it's unlocked
+  # draft             list the staged values
+  # discard           empty the draft
   # faults            list the stored fault codes
   # clear-faults      clear them, if this session is unlocked
   # power-cycle       end every session, and reset the count of wrong keys
