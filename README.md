@@ -48,6 +48,7 @@ Each reply is one line, which begins with `ok` or `error CODE:`. Only `help` sen
 | `stage NAME VALUE` | Puts a value in this session's draft, replacing any earlier one for that name | `unknown-parameter`, `bad-value`, `locked`, `out-of-range` |
 | `draft` | Lists the staged values | |
 | `discard` | Empties the draft | |
+| `apply REVISION` | Stores all the staged values as one change, and empties the draft | `bad-value`, `locked`, `conflict`, `no-draft` |
 | `faults` | Lists the stored fault codes | |
 | `clear-faults` | Clears them | `locked` |
 | `power-cycle` | Ends every tester's session, and resets the count of wrong keys | |

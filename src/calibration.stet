@@ -55,3 +55,10 @@ pub fn Draft.stage(edit self, parameter: Parameter, value: Int) -> StageAnswer {
   @values[Int(parameter)] = value
   :staged(parameter, value)
 }
+
+// Stores every staged value, and leaves the others alone.
+pub fn Calibration.set_all(edit self, draft: Draft) {
+  for parameter in Parameter.all {
+    if draft.value(parameter) is some(value) { @set(parameter, value) }
+  }
+}

@@ -67,6 +67,7 @@ pub fn Ecu.handle(
   spec is_idle = now - (old session).last_heard >= before.idle_timeout
   spec has_lapsed = is_idle or (old session).power_cycles != before.power_cycles
   spec stage = if has_lapsed { Stage.default } else { (old session).stage }
+  spec draft = if has_lapsed { Draft.new() } else { (old session).draft }
   spec holds_open_seed = stage == :challenged(before.seeds_granted) and before.open_seed is not none
   spec is_attempt = request is :key(_) and holds_open_seed
   spec is_right_key = holds_open_seed
@@ -123,7 +124,7 @@ pub fn Ecu.handle(
   // A write is carried out in an unlocked session, and no other. Nothing else changes the memory.
   claim if request is :write(write) {
     if stage is :unlocked {
-      result is :write(answer) and is_carried_out(write, old @memory, @memory, answer)
+      result is :write(answer) and is_carried_out(write, draft, old @memory, @memory, answer)
     } else {
       result is :locked
     }
@@ -134,7 +135,8 @@ pub fn Ecu.handle(
   claim identical(@memory, old @memory) or (request is :write(_) and stage is :unlocked)
 
   // Nothing changes behind a tester's back: only a reply that reports a write comes with one.
-  claim identical(@memory, old @memory) or result is :write(:calibrated(_, _) | :faults_cleared)
+  claim identical(@memory, old @memory)
+    or result is :write(:calibrated(_, _) | :applied(_) | :faults_cleared)
 
   // Anyone, at any stage, reads what's stored.
   claim if request is :read(parameter) { result == :value(parameter, @memory.value(parameter)) }
@@ -214,7 +216,11 @@ pub fn Ecu.handle(
     :calibration => :calibration(@memory.snapshot())
     :faults => :faults(@memory.faults)
     :write(_) | :stage(_, _) if session.stage is not :unlocked => :locked
-    :write(write) => :write(@memory.apply(write))
+    :write(write) => {
+      answer = @memory.carry_out(write, session.draft)
+      if answer is :applied(_) { session.discard_draft() }
+      :write(answer)
+    }
     :stage(parameter, value) => :stage(session.stage_value(parameter, value))
     :draft => :draft(session.draft)
     :discard => {

@@ -10,6 +10,7 @@ const greeting = "ok bench ECU ready, type help for the commands\n"
 const secret_digits = "000102030405060708090a0b0c0d0e0f"
 const no_seed = "error no-seed: this session has no valid seed, so ask for a new one"
 const locked = "error locked: unlock this session with a seed and its key first"
+const no_draft = "error no-draft: stage a value first"
 const not_extended = "error not-extended: start an extended session first"
 
 fn with_bench(options: [Str] = [], scenario: fn()) {
@@ -396,10 +397,80 @@ test "a draft ends with its session" with scenarios {
     unlock("ann")
     expect ask("ann", "stage idle-speed 900") == "ok staged idle-speed 900"
     end_session("ann", ending)
-    expect ask("ann", "draft") == "ok draft none"
+    expect ask("ann", "draft\napply 0") == "ok draft none\n{locked}"
     unlock("ann")
-    expect ask("ann", "draft") == "ok draft none"
+    expect ask("ann", "draft\napply 0") == "ok draft none\n{no_draft}"
     expect_calibration(0, factory_values)
+  })
+}
+
+test "a draft is lost in a second's silence, if sessions last half a second" with scenarios {
+  with_bench(["--idle-timeout", "500ms"], () => {
+    unlock("ann")
+    expect ask("ann", "stage idle-speed 900") == "ok staged idle-speed 900"
+    wait(1s)
+    expect ask("ann", "draft") == "ok draft none"
+    expect ask("ann", "apply 0") == locked
+    unlock("ann")
+    expect ask("ann", "apply 0") == no_draft
+    expect_calibration(0, factory_values)
+  })
+}
+
+test "apply stores the staged values as one change, and empties the draft" with scenarios {
+  with_bench(() => {
+    unlock("ann")
+    unlock("bob")
+    _ = ask("ann", "stage fuel-trim -5\nstage idle-speed 1000\nstage idle-speed 900")
+    expect ask("ann", "apply 0") == "ok applied revision=1"
+    expect ask("ann", "draft") == "ok draft none"
+    expect ask("ann", "apply 1") == no_draft
+    expect_calibration(1, "idle-speed=900 rev-limit=6500 fuel-trim=-5 fan-start=96")
+  })
+}
+
+test "a draft isn't applied over a change that its tester hasn't seen" with scenarios {
+  with_bench(() => {
+    unlock("ann")
+    unlock("bob")
+    _ = ask("ann", "stage idle-speed 700\nstage rev-limit 5000")
+    expect ask("bob", "write fan-start 110") == "ok fan-start 110"
+    expect ask("ann", "apply 0") == "error conflict: revision=1"
+    expect ask("ann", "read idle-speed") == "ok idle-speed 800"
+    expect ask("ann", "apply 1") == "ok applied revision=2"
+    expect_calibration(2, "idle-speed=700 rev-limit=5000 fuel-trim=0 fan-start=110")
+  })
+}
+
+const rival_drafts: List<Str> = [
+  "idle-speed=700 rev-limit=5000 fuel-trim=-10 fan-start=90",
+  "idle-speed=1100 rev-limit=7400 fuel-trim=20 fan-start=110",
+]
+
+test "of two drafts that are applied at the same time, one goes in whole" with scenarios {
+  with_bench(() => {
+    for i, values in rival_drafts {
+      unlock("tester-{i}")
+      for value in values.words() { _ = ask("tester-{i}", "stage {value.replace("=", " ")}") }
+    }
+
+    (replies, seen) = simulate(
+      only: [],
+      () => tasks.all(
+        () => tasks.map_index(2, i => ask("tester-{i}", "apply 0")),
+        () => List.filled_by(4, _ => ask("reader", "calibration")),
+      ),
+    )
+
+    expect replies.sorted() == ["error conflict: revision=1", "ok applied revision=1"]
+    winner = if replies[0].starts_with("ok") { 0 } else { 1 }
+    expect ask("tester-{winner}", "draft") == "ok draft none"
+    expect ask("tester-{1 - winner}", "draft") == "ok draft {rival_drafts[1 - winner]}"
+    expect_calibration(1, rival_drafts[winner])
+    for reply in seen {
+      expect reply == "ok calibration revision=0 {factory_values}"
+        or reply == "ok calibration revision=1 {rival_drafts[winner]}"
+    }
   })
 }
 
@@ -725,7 +796,7 @@ test "no key and no secret is sent or logged, wherever a tester types it" with s
     var keys: List<Text> = [secret_digits], replies = ""
     for before in [
       "", "key x", "key 0 ", "read ", "write ", "write fuel-trim ", "stage ", "stage fuel-trim ",
-      "session ", "key ",
+      "apply ", "session ", "key ",
     ] {
       key = next_key("ann")
       keys.push(key)
@@ -793,6 +864,8 @@ const probes: List<Str> = [
   "stage idle-speed 900",
   "draft",
   "discard",
+  "apply 0",
+  "apply 7",
   "clear-faults",
   "RIGHT",
   "SECRET",
@@ -802,6 +875,7 @@ const probes: List<Str> = [
   "write fuel-trim xRIGHT",
   "stage RIGHT 0",
   "stage fuel-trim xRIGHT",
+  "apply xRIGHT",
   "session RIGHT",
   "seed",
   "key WRONG",

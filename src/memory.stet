@@ -1,5 +1,5 @@
 // What the control unit stores: its calibration and its fault codes.
-import ./calibration { Calibration, Parameter }
+import ./calibration { Calibration, Draft, Parameter }
 
 // The calibration as it stands at one moment, and how many changes led to it.
 pub data Snapshot { revision: Size, calibration: Calibration }
@@ -30,13 +30,21 @@ pub fn Memory.snapshot(self) -> Snapshot {
   Snapshot { revision: @revision, calibration: @calibration }
 }
 
-pub type Write = calibrate(Parameter, Int) | clear_faults
-pub type WriteAnswer = calibrated(Parameter, Int) | faults_cleared | out_of_range(Parameter)
+pub type Write = calibrate(Parameter, Int) | apply(revision: Int) | clear_faults
 
-// Whether `write`, in an unlocked session, should take `before` to `after` and get `answer`. A
-// value in its range is stored, one outside it is refused, and nothing else changes.
+pub type WriteAnswer =
+  | calibrated(Parameter, Int)
+  | applied(Snapshot)
+  | faults_cleared
+  | out_of_range(Parameter)
+  | conflict(revision: Size)
+  | no_draft
+
+// Whether `write`, in an unlocked session that has `draft`, should take `before` to `after` and get
+// `answer`. What's accepted changes just what it names, and what's refused changes nothing.
 pub spec fn is_carried_out(
   write: Write,
+  draft: Draft,
   before: Memory,
   after: Memory,
   answer: WriteAnswer,
@@ -53,12 +61,25 @@ pub spec fn is_carried_out(
         and after.faults == before.faults
     }
     :calibrate(parameter, _) => answer == :out_of_range(parameter) and identical(after, before)
+    :apply(revision) if revision != before.revision =>
+      answer == :conflict(before.revision) and identical(after, before)
+    :apply(_) if draft.is_empty() => answer is :no_draft and identical(after, before)
+    :apply(_) => {
+      has_values = every parameter: Parameter {
+        after.value(parameter) == (draft.value(parameter) else before.value(parameter))
+      }
+
+      answer == :applied(after.snapshot())
+        and has_values
+        and after.revision == before.revision + 1
+        and after.faults == before.faults
+    }
     :clear_faults => answer is :faults_cleared and identical(after, Memory { ..before, faults: [] })
   }
 }
 
-pub fn Memory.apply(edit self, write: Write) -> WriteAnswer {
-  claim is_carried_out(write, old self, self, result)
+pub fn Memory.carry_out(edit self, write: Write, draft: Draft) -> WriteAnswer {
+  claim is_carried_out(write, draft, old self, self, result)
 
   match write {
     :calibrate(parameter, value) => {
@@ -66,6 +87,13 @@ pub fn Memory.apply(edit self, write: Write) -> WriteAnswer {
       @calibration.set(parameter, value)
       @revision += 1
       :calibrated(parameter, value)
+    }
+    :apply(revision) if revision != @revision => :conflict(@revision)
+    :apply(_) => {
+      if draft.is_empty() { return :no_draft }
+      @calibration.set_all(draft)
+      @revision += 1
+      :applied(@snapshot())
     }
     :clear_faults => {
       @faults.clear()

@@ -35,6 +35,7 @@ pub fn parse(line: [u8]) -> Command fails BadLine {
     ["stage", name, digits] => :request(:stage(parse_parameter(name), parse_number(digits)))
     ["draft"] => :request(:draft)
     ["discard"] => :request(:discard)
+    ["apply", digits] => :request(:write(:apply(parse_number(digits))))
     ["clear-faults"] => :request(:write(:clear_faults))
     ["power-cycle"] => :request(:power_cycle)
     else => fail BadLine.unknown_command
@@ -67,6 +68,9 @@ pub fn format(reply: Reply) -> Text {
     :calibration(snapshot) => format_calibration(snapshot)
     :faults(codes) => "ok faults {if codes.is_empty() { "none" } else { codes.join(" ") }}"
     :write(:faults_cleared) => "ok faults cleared"
+    :write(:applied(snapshot)) => "ok applied revision={snapshot.revision}"
+    :write(:conflict(revision)) => "error conflict: revision={revision}"
+    :write(:no_draft) => "error no-draft: stage a value first"
     :stage(:staged(parameter, value)) => "ok staged {parameter.label} {value}"
     :draft(draft) => format_draft(draft)
     :write(:out_of_range(parameter)) | :stage(:out_of_range(parameter)) =>
@@ -129,6 +133,7 @@ const command_help = """
   # stage NAME VALUE  put a value in this session's draft, if it's unlocked
   # draft             list the staged values
   # discard           empty the draft
+  # apply REVISION    store the whole draft, if the unit is still at that revision
   # faults            list the stored fault codes
   # clear-faults      clear them, if this session is unlocked
   # power-cycle       end every session, and reset the count of wrong keys
