@@ -49,6 +49,7 @@ Each reply is one line, which begins with `ok` or `error CODE:`. Only `help` sen
 | `draft` | Lists the staged values | |
 | `discard` | Empties the draft | |
 | `apply REVISION` | Stores all the staged values as one change, and empties the draft | `bad-value`, `locked`, `conflict`, `no-draft` |
+| `undo REVISION` | Takes back the latest `write` or `apply` that hasn't been taken back | `bad-value`, `locked`, `conflict`, `nothing-to-undo` |
 | `faults` | Lists the stored fault codes | |
 | `clear-faults` | Clears them | `locked` |
 | `power-cycle` | Ends every tester's session, and resets the count of wrong keys | |

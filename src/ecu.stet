@@ -136,7 +136,7 @@ pub fn Ecu.handle(
 
   // Nothing changes behind a tester's back: only a reply that reports a write comes with one.
   claim identical(@memory, old @memory)
-    or result is :write(:calibrated(_, _) | :applied(_) | :faults_cleared)
+    or result is :write(:calibrated(_, _) | :applied(_) | :undone(_) | :faults_cleared)
 
   // Anyone, at any stage, reads what's stored.
   claim if request is :read(parameter) { result == :value(parameter, @memory.value(parameter)) }

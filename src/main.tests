@@ -11,6 +11,7 @@ const secret_digits = "000102030405060708090a0b0c0d0e0f"
 const no_seed = "error no-seed: this session has no valid seed, so ask for a new one"
 const locked = "error locked: unlock this session with a seed and its key first"
 const no_draft = "error no-draft: stage a value first"
+const nothing_to_undo = "error nothing-to-undo: the unit remembers no earlier calibration"
 const not_extended = "error not-extended: start an extended session first"
 
 fn with_bench(options: [Str] = [], scenario: fn()) {
@@ -442,6 +443,92 @@ test "a draft isn't applied over a change that its tester hasn't seen" with scen
   })
 }
 
+test "stage, apply and undo give the first error that fits, and keep the draft" with scenarios {
+  with_bench(() => {
+    unlock("ann")
+    expect ask("cat", "stage boost x").starts_with("error unknown-parameter:")
+    for line in ["stage idle-speed x", "apply x", "undo x", "undo 0.0", "apply {"9".repeat(20)}"] {
+      expect ask("cat", line).starts_with("error bad-value:")
+    }
+
+    for line in ["stage idle-speed 5000", "apply 7", "undo 0"] { expect ask("cat", line) == locked }
+    expect ask("cat", "discard") == "ok draft none"
+    for line in ["apply", "undo"] {
+      expect ask("cat", line).starts_with("error unknown-command:")
+    }
+
+    expect ask("ann", "apply 1") == "error conflict: revision=0"
+    expect ask("ann", "stage idle-speed 1200") == "ok staged idle-speed 1200"
+    expect ask("ann", "stage idle-speed 1201").starts_with("error out-of-range:")
+    for line in ["apply -1", "undo 1", "apply {Int.max_value()}", "undo {Int.min_value()}"] {
+      expect ask("ann", line) == "error conflict: revision=0"
+    }
+
+    expect ask("ann", "undo 0") == nothing_to_undo
+    expect ask("ann", "draft") == "ok draft idle-speed=1200"
+    expect ask("ann", "discard\napply 0") == "ok draft none\n{no_draft}"
+    expect_calibration(0, factory_values)
+  })
+}
+
+test "undo goes back through anyone's changes, and leaves drafts and faults alone" with scenarios {
+  with_bench(() => {
+    unlock("ann")
+    _ = ask("ann", "write idle-speed 900\nstage idle-speed 1000\nstage fuel-trim 10")
+    expect ask("ann", "apply 1\nclear-faults") == "ok applied revision=2\nok faults cleared"
+    expect ask("cat", "power-cycle") == "ok power cycled"
+    unlock("bob")
+    expect ask("bob", "stage fan-start 100") == "ok staged fan-start 100"
+
+    expect ask("bob", "undo 2") == "ok undone revision=3"
+    expect_calibration(3, "idle-speed=900 rev-limit=6500 fuel-trim=0 fan-start=96")
+    expect ask("bob", "undo 2") == "error conflict: revision=3"
+    expect ask("bob", "undo 3") == "ok undone revision=4"
+    expect_calibration(4, factory_values)
+    expect ask("bob", "undo 4") == nothing_to_undo
+    expect ask("bob", "draft\nfaults") == "ok draft fan-start=100\nok faults none"
+  })
+}
+
+test "a seventeenth change pushes out the oldest" with scenarios {
+  with_bench(() => {
+    unlock("ann")
+    for value in 601..=617 {
+      expect ask("ann", "write idle-speed {value}") == "ok idle-speed {value}"
+    }
+
+    for revision in 17..=32 {
+      expect ask("ann", "undo {revision}") == "ok undone revision={revision + 1}"
+      expect ask("ann", "read idle-speed") == "ok idle-speed {633 - revision}"
+    }
+
+    expect_calibration(33, "idle-speed=601 rev-limit=6500 fuel-trim=0 fan-start=96")
+    expect ask("ann", "undo 33") == nothing_to_undo
+    expect ask("ann", "write idle-speed 601\nundo 34") == "ok idle-speed 601\nok undone revision=35"
+  })
+}
+
+test "testers who undo at the same time take back one change between them" with scenarios {
+  with_bench(() => {
+    for i in 0..3 { unlock("tester-{i}") }
+    _ = ask("tester-0", "write idle-speed 900\nwrite fuel-trim 5")
+    replies = simulate(only: [], () => tasks.map_index(3, i => ask("tester-{i}", "undo 2")))
+    expect replies.sorted() == repeated("error conflict: revision=3", 2) + ["ok undone revision=3"]
+    expect_calibration(3, "idle-speed=900 rev-limit=6500 fuel-trim=0 fan-start=96")
+  })
+}
+
+test "help lists the commands for drafts and revisions" with scenarios {
+  with_bench(() => {
+    help = ask("ann", "help")
+    for usage in [
+      "calibration", "stage NAME VALUE", "draft", "discard", "apply REVISION", "undo REVISION",
+    ] {
+      expect help.contains("\n# {usage}  ")
+    }
+  })
+}
+
 const rival_drafts: List<Str> = [
   "idle-speed=700 rev-limit=5000 fuel-trim=-10 fan-start=90",
   "idle-speed=1100 rev-limit=7400 fuel-trim=20 fan-start=110",
@@ -495,6 +582,8 @@ test "a restart brings back the factory's state" with scenarios {
     expect_only_change("fan-start", 96)
     expect_calibration(0, factory_values)
     expect ask("reader", "status") == "ok session=default access=locked failures=0 wait-ms=0"
+    unlock("reader")
+    expect ask("reader", "undo 0") == nothing_to_undo
   })
 }
 
@@ -796,7 +885,7 @@ test "no key and no secret is sent or logged, wherever a tester types it" with s
     var keys: List<Text> = [secret_digits], replies = ""
     for before in [
       "", "key x", "key 0 ", "read ", "write ", "write fuel-trim ", "stage ", "stage fuel-trim ",
-      "apply ", "session ", "key ",
+      "apply ", "undo ", "session ", "key ",
     ] {
       key = next_key("ann")
       keys.push(key)
@@ -866,6 +955,7 @@ const probes: List<Str> = [
   "discard",
   "apply 0",
   "apply 7",
+  "undo 1",
   "clear-faults",
   "RIGHT",
   "SECRET",
@@ -876,6 +966,7 @@ const probes: List<Str> = [
   "stage RIGHT 0",
   "stage fuel-trim xRIGHT",
   "apply xRIGHT",
+  "undo xRIGHT",
   "session RIGHT",
   "seed",
   "key WRONG",

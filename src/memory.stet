@@ -1,5 +1,8 @@
-// What the control unit stores: its calibration and its fault codes.
+// What the control unit stores: its calibration, the earlier ones that an undo can bring back, and
+// its fault codes.
 import ./calibration { Calibration, Draft, Parameter }
+
+const max_undoable = 16
 
 // The calibration as it stands at one moment, and how many changes led to it.
 pub data Snapshot { revision: Size, calibration: Calibration }
@@ -7,13 +10,16 @@ pub data Snapshot { revision: Size, calibration: Calibration }
 pub type Memory {
   pub readonly revision: Size = 0,
   pub readonly calibration: Calibration,
+  // What stood just before each change that can still be undone, oldest first.
+  pub readonly past: List<Calibration> = [],
   pub readonly faults: List<Text>,
 }
+  claim @past.size <= 16
 
 // The unit comes with a few stored faults, so that testers have something to clear.
 pub fn Memory.new() -> Memory {
   claim every parameter: Parameter { result.value(parameter) == parameter.factory }
-  claim result.revision == 0
+  claim result.revision == 0 and result.past.is_empty()
 
   Memory { calibration: Calibration.factory(), faults: ["P0117", "P0171", "P0301"] }
 }
@@ -30,15 +36,28 @@ pub fn Memory.snapshot(self) -> Snapshot {
   Snapshot { revision: @revision, calibration: @calibration }
 }
 
-pub type Write = calibrate(Parameter, Int) | apply(revision: Int) | clear_faults
+pub type Write =
+  | calibrate(Parameter, Int)
+  | apply(revision: Int)
+  | undo(revision: Int)
+  | clear_faults
 
 pub type WriteAnswer =
   | calibrated(Parameter, Int)
   | applied(Snapshot)
+  | undone(Snapshot)
   | faults_cleared
   | out_of_range(Parameter)
   | conflict(revision: Size)
   | no_draft
+  | nothing_to_undo
+
+// Whether `after` is one revision on from `before`, and remembers it for an undo.
+spec fn is_undoable_change(before: Memory, after: Memory) -> Bool {
+  after.revision == before.revision + 1
+    and after.past == before.past.last_items(15) + [before.calibration]
+    and after.faults == before.faults
+}
 
 // Whether `write`, in an unlocked session that has `draft`, should take `before` to `after` and get
 // `answer`. What's accepted changes just what it names, and what's refused changes nothing.
@@ -55,13 +74,10 @@ pub spec fn is_carried_out(
         after.value(other) == if other == parameter { value } else { before.value(other) }
       }
 
-      answer == :calibrated(parameter, value)
-        and has_values
-        and after.revision == before.revision + 1
-        and after.faults == before.faults
+      answer == :calibrated(parameter, value) and has_values and is_undoable_change(before, after)
     }
     :calibrate(parameter, _) => answer == :out_of_range(parameter) and identical(after, before)
-    :apply(revision) if revision != before.revision =>
+    :apply(revision) | :undo(revision) if revision != before.revision =>
       answer == :conflict(before.revision) and identical(after, before)
     :apply(_) if draft.is_empty() => answer is :no_draft and identical(after, before)
     :apply(_) => {
@@ -69,11 +85,13 @@ pub spec fn is_carried_out(
         after.value(parameter) == (draft.value(parameter) else before.value(parameter))
       }
 
-      answer == :applied(after.snapshot())
-        and has_values
-        and after.revision == before.revision + 1
-        and after.faults == before.faults
+      answer == :applied(after.snapshot()) and has_values and is_undoable_change(before, after)
     }
+    :undo(_) if before.past.is_empty() => answer is :nothing_to_undo and identical(after, before)
+    :undo(_) => answer == :undone(after.snapshot())
+      and after.revision == before.revision + 1
+      and after.past + [after.calibration] == before.past
+      and after.faults == before.faults
     :clear_faults => answer is :faults_cleared and identical(after, Memory { ..before, faults: [] })
   }
 }
@@ -84,20 +102,31 @@ pub fn Memory.carry_out(edit self, write: Write, draft: Draft) -> WriteAnswer {
   match write {
     :calibrate(parameter, value) => {
       if not parameter.allows(value) { return :out_of_range(parameter) }
+      @begin_undoable_change()
       @calibration.set(parameter, value)
-      @revision += 1
       :calibrated(parameter, value)
     }
-    :apply(revision) if revision != @revision => :conflict(@revision)
+    :apply(revision) | :undo(revision) if revision != @revision => :conflict(@revision)
     :apply(_) => {
       if draft.is_empty() { return :no_draft }
+      @begin_undoable_change()
       @calibration.set_all(draft)
-      @revision += 1
       :applied(@snapshot())
+    }
+    :undo(_) => {
+      @calibration = @past.pop() else return :nothing_to_undo
+      @revision += 1
+      :undone(@snapshot())
     }
     :clear_faults => {
       @faults.clear()
       :faults_cleared
     }
   }
+}
+
+fn Memory.begin_undoable_change(edit self) {
+  if @past.size == max_undoable { _ = @past.remove(0) }
+  @past.push(@calibration)
+  @revision += 1
 }

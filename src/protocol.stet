@@ -36,6 +36,7 @@ pub fn parse(line: [u8]) -> Command fails BadLine {
     ["draft"] => :request(:draft)
     ["discard"] => :request(:discard)
     ["apply", digits] => :request(:write(:apply(parse_number(digits))))
+    ["undo", digits] => :request(:write(:undo(parse_number(digits))))
     ["clear-faults"] => :request(:write(:clear_faults))
     ["power-cycle"] => :request(:power_cycle)
     else => fail BadLine.unknown_command
@@ -69,8 +70,10 @@ pub fn format(reply: Reply) -> Text {
     :faults(codes) => "ok faults {if codes.is_empty() { "none" } else { codes.join(" ") }}"
     :write(:faults_cleared) => "ok faults cleared"
     :write(:applied(snapshot)) => "ok applied revision={snapshot.revision}"
+    :write(:undone(snapshot)) => "ok undone revision={snapshot.revision}"
     :write(:conflict(revision)) => "error conflict: revision={revision}"
     :write(:no_draft) => "error no-draft: stage a value first"
+    :write(:nothing_to_undo) => "error nothing-to-undo: the unit remembers no earlier calibration"
     :stage(:staged(parameter, value)) => "ok staged {parameter.label} {value}"
     :draft(draft) => format_draft(draft)
     :write(:out_of_range(parameter)) | :stage(:out_of_range(parameter)) =>
@@ -134,6 +137,7 @@ const command_help = """
   # draft             list the staged values
   # discard           empty the draft
   # apply REVISION    store the whole draft, if the unit is still at that revision
+  # undo REVISION     take back the latest write or apply, on the same condition
   # faults            list the stored fault codes
   # clear-faults      clear them, if this session is unlocked
   # power-cycle       end every session, and reset the count of wrong keys
