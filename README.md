@@ -59,7 +59,10 @@ Each reply is one line, which begins with `ok` or `error CODE:`. Only `help` sen
 Any other line gets `unknown-command`. The server may say `line-too-long`, `silent`, `busy` or `shutting-down` as it closes a connection.
 
 ## The log
-Every *event* is logged: an unlock, a wrong key with any lockout that it starts, and a power cycle.
+Every *event* is logged: an unlock, a wrong key with any lockout that it starts, a power cycle, a change and an accepted `clear-faults`. A change's line has the command that made it, the new revision and the four values after it:
+
+    info: calibration changed tester="127.0.0.1" by="apply" revision=1 idle_speed=900 rev_limit=6500 fuel_trim=-5 fan_start=96
+    info: faults cleared tester="127.0.0.1"
 
 A *refusal* is a `key refused` or a `seed refused in lockout`. After the bench starts, and again after each event, the first ten refusals are logged, and further ones are only counted. Both kinds share the ten, and so do all testers. Unless it's 0, the count is logged just before the next event, or when SIGTERM, SIGINT (Ctrl-C) or SIGHUP stops the bench:
 
@@ -68,7 +71,7 @@ A *refusal* is a `key refused` or a `seed refused in lockout`. After the bench s
 
 The count is lost if the bench is killed outright, as by `kill -9`, `kill -USR1` or a second Ctrl-C while it's stopping.
 
-Events have no limit, and the bench doesn't wait for its log. So a tester who cycles the power without end can still flood it. Lines that can't be written in time are then dropped, and the log later says how many.
+Events have no limit, and the bench doesn't wait for its log. So a tester who cycles the power or writes without end can still flood it. Lines that can't be written in time are then dropped, even a change's, and the log later says how many.
 
 ## What's proved, and what's tested
 Proved, for every request that the control unit handles:

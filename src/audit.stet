@@ -1,12 +1,15 @@
-// Logs unlock attempts, lockouts and power cycles. It only sees replies, which hold no key.
+// Logs unlock attempts, lockouts, power cycles and changes to what the control unit stores. It only
+// sees replies, which hold no key.
 import addr
 import logging
 import ./access { Penalty }
 import ./ecu { Reply }
+import ./memory { Snapshot }
 import ./refusals { Refusals }
 
 pub fn log_reply(address: addr.Addr?, reply: Reply) uses Log, Refusals {
   spec is_event = reply is :key(:unlocked | :wrong(_)) | :power_cycled
+    or reply is :write(:calibrated(_, _) | :applied(_) | :undone(_) | :faults_cleared)
   spec is_refusal = reply is :key(:refused(_)) | :seed(:locked_out(_))
   spec starts_lockout = reply is :key(:wrong(penalty)) and penalty.wait > 0s
 
@@ -43,6 +46,13 @@ pub fn log_reply(address: addr.Addr?, reply: Reply) uses Log, Refusals {
       settle_refusals()
       logging.log(:info, "power cycled", [tester])
     }
+    :write(:calibrated(_, snapshot)) => log_change(tester, "write", snapshot)
+    :write(:applied(snapshot)) => log_change(tester, "apply", snapshot)
+    :write(:undone(snapshot)) => log_change(tester, "undo", snapshot)
+    :write(:faults_cleared) => {
+      settle_refusals()
+      logging.log(:info, "faults cleared", [tester])
+    }
     :key(:refused(refusal)) => if Refusals.add() {
       logging.log(:warn, "key refused", [tester, ("reason", "{refusal.name}")])
     }
@@ -50,7 +60,8 @@ pub fn log_reply(address: addr.Addr?, reply: Reply) uses Log, Refusals {
       log_penalty("seed refused in lockout", tester, penalty)
     }
     :seed(:granted(_) | :refused(_)) | :pong | :status(_) | :session_started(_) => {}
-    :value(_, _) | :calibration(_) | :faults(_) | :write(_) | :stage(_) | :draft(_) | :locked => {}
+    :value(_, _) | :calibration(_) | :faults(_) | :stage(_) | :draft(_) | :locked => {}
+    :write(:out_of_range(_) | :conflict(_) | :no_draft | :nothing_to_undo) => {}
   }
 }
 
@@ -68,6 +79,20 @@ pub fn settle_refusals() uses Log, Refusals {
   if count > 0 {
     logging.log(:warn, "refusals not logged", numbers: [("count", count)])
   }
+}
+
+fn log_change(tester: (LogLine, LogLine), command: Str, snapshot: Snapshot) {
+  // The names are written out, since the log would put an interpolated one in quotes.
+  numbers: List<(LogLine, Int)> = [
+    ("revision", snapshot.revision),
+    ("idle_speed", snapshot.calibration.value(:idle_speed)),
+    ("rev_limit", snapshot.calibration.value(:rev_limit)),
+    ("fuel_trim", snapshot.calibration.value(:fuel_trim)),
+    ("fan_start", snapshot.calibration.value(:fan_start)),
+  ]
+
+  settle_refusals()
+  logging.log(:info, "calibration changed", [tester, ("by", "{command}")], numbers)
 }
 
 fn log_penalty(message: LogLine, tester: (LogLine, LogLine), penalty: Penalty) {

@@ -12,6 +12,7 @@ const no_seed = "error no-seed: this session has no valid seed, so ask for a new
 const locked = "error locked: unlock this session with a seed and its key first"
 const no_draft = "error no-draft: stage a value first"
 const nothing_to_undo = "error nothing-to-undo: the unit remembers no earlier calibration"
+const changed = `info: calibration changed tester="127.0.0.1" `
 const not_extended = "error not-extended: start an extended session first"
 
 fn with_bench(options: [Str] = [], scenario: fn()) {
@@ -422,11 +423,14 @@ test "apply stores the staged values as one change, and empties the draft" with 
   with_bench(() => {
     unlock("ann")
     unlock("bob")
+    since = checkpoint()
     _ = ask("ann", "stage fuel-trim -5\nstage idle-speed 1000\nstage idle-speed 900")
     expect ask("ann", "apply 0") == "ok applied revision=1"
     expect ask("ann", "draft") == "ok draft none"
     expect ask("ann", "apply 1") == no_draft
     expect_calibration(1, "idle-speed=900 rev-limit=6500 fuel-trim=-5 fan-start=96")
+    expect since.log_lines()
+      == [changed + `by="apply" revision=1 idle_speed=900 rev_limit=6500 fuel_trim=-5 fan_start=96`]
   })
 }
 
@@ -736,6 +740,43 @@ test "all testers share the ten, and a shutdown logs the count" with scenarios {
   })
 }
 
+test "a change and a clearing of faults are events, and start a new ten" with scenarios {
+  with_bench(() => {
+    unlock("ann")
+    unlock("bob")
+    since = checkpoint()
+    ask_repeatedly("cat", "key x", 12, not_extended)
+    _ = ask("ann", "stage fuel-trim 3\nundo 5\nwrite rev-limit 7000")
+    expect ask("cat", "key x") == not_extended
+    _ = ask("ann", "undo 1\nclear-faults")
+    expect since.log_lines()
+      == repeated(key_refused, 10) + [
+        "warn: refusals not logged count=2",
+        changed + `by="write" revision=1 idle_speed=800 rev_limit=7000 fuel_trim=0 fan_start=96`,
+        key_refused,
+        changed + `by="undo" revision=2 idle_speed=800 rev_limit=6500 fuel_trim=0 fan_start=96`,
+        `info: faults cleared tester="127.0.0.1"`,
+      ]
+  })
+}
+
+test "changes that are made at the same time are logged in their order" with scenarios {
+  with_bench(() => {
+    for i in 0..3 { unlock("tester-{i}") }
+    since = checkpoint()
+    _ = simulate(only: [], () => tasks.map_index(3, i => {
+      for _ in 0..2 {
+        ask_repeatedly("tester-{i}", "write fuel-trim {i}", 2, "ok fuel-trim {i}")
+      }
+    }))
+
+    expect since.log_lines().size == 12
+    for at, line in since.log_lines() {
+      expect line.starts_with(changed + `by="write" ` + "revision={at + 1} ")
+    }
+  })
+}
+
 test "a refusal during a shutdown is in its one count" with scenarios {
   with_bench(() => {
     since = checkpoint()
@@ -782,6 +823,8 @@ table Remark   | line: Str {
   stage        | "stage fuel-trim 3"
   draft        | "draft"
   discard      | "discard"
+  apply        | "apply 0"
+  undo         | "undo 1"
   clear_faults | "clear-faults"
   nonsense     | "nonsense"
   power_cycle  | "power-cycle"
@@ -792,6 +835,7 @@ type Step =
   | refused_keys(Times)
   | guess(Times)
   | unlock
+  | apply_and_undo
   | reconnect
   | overlong_line
   | pause
@@ -799,7 +843,7 @@ type Step =
 type Steps = List<(Tester, Step)> where it.size <= 12
 
 // What the log should hold, worked out from the testers' side of the conversation alone.
-type ExpectedLog { lines: List<Text> = [], refusals: List<Text> = [] }
+type ExpectedLog { lines: List<Text> = [], refusals: List<Text> = [], revision: Int = 0 }
 
 // Ends the stretch since the last event.
 fn ExpectedLog.settle(edit self) {
@@ -826,6 +870,11 @@ fn ExpectedLog.converse(edit self, tester: Tester, lines: [Text]) -> Text {
       @add_event("info: unlocked")
     } else if reply == "ok power cycled" {
       @add_event("info: power cycled")
+    } else if reply == "ok faults cleared" {
+      @add_event("info: faults cleared")
+    } else if reply.starts_with("ok ") and lines[at].cut(' ').0 is "write" | "apply" | "undo" {
+      @add_event("info: calibration changed")
+      @revision += 1
     } else if reply.starts_with("error wrong-key:") {
       @add_event("warn: wrong key")
       if not reply.ends_with("wait-ms=0") { @lines.push("warn: lockout started") }
@@ -851,6 +900,13 @@ fn ExpectedLog.take_step(edit self, tester: Tester, step: Step) {
       reply = @converse(tester, ["session extended", "seed"])
       if reply.strip_prefix("ok seed ") is some(seed) {
         expect @converse(tester, ["key {key_for(seed)}"]) == "ok unlocked"
+      }
+    }
+    :apply_and_undo => {
+      @take_step(tester, :unlock)
+      for command in ["apply", "undo"] {
+        @take_step(tester, :refused_keys(1))
+        _ = @converse(tester, ["stage fan-start 100", "{command} {@revision}"])
       }
     }
     :reconnect => {

@@ -43,7 +43,7 @@ pub type Write =
   | clear_faults
 
 pub type WriteAnswer =
-  | calibrated(Parameter, Int)
+  | calibrated(Parameter, Snapshot)
   | applied(Snapshot)
   | undone(Snapshot)
   | faults_cleared
@@ -74,7 +74,9 @@ pub spec fn is_carried_out(
         after.value(other) == if other == parameter { value } else { before.value(other) }
       }
 
-      answer == :calibrated(parameter, value) and has_values and is_undoable_change(before, after)
+      answer == :calibrated(parameter, after.snapshot())
+        and has_values
+        and is_undoable_change(before, after)
     }
     :calibrate(parameter, _) => answer == :out_of_range(parameter) and identical(after, before)
     :apply(revision) | :undo(revision) if revision != before.revision =>
@@ -104,7 +106,7 @@ pub fn Memory.carry_out(edit self, write: Write, draft: Draft) -> WriteAnswer {
       if not parameter.allows(value) { return :out_of_range(parameter) }
       @begin_undoable_change()
       @calibration.set(parameter, value)
-      :calibrated(parameter, value)
+      :calibrated(parameter, @snapshot())
     }
     :apply(revision) | :undo(revision) if revision != @revision => :conflict(@revision)
     :apply(_) => {

@@ -64,8 +64,9 @@ pub fn format(reply: Reply) -> Text {
     :key(:unlocked) => "ok unlocked"
     :key(:wrong(penalty)) => "error wrong-key: {format_penalty(penalty)}"
     :seed(:refused(refusal)) | :key(:refused(refusal)) => format_refusal(refusal)
-    :value(parameter, value) | :write(:calibrated(parameter, value)) =>
-      "ok {parameter.label} {value}"
+    :value(parameter, value) => "ok {parameter.label} {value}"
+    :write(:calibrated(parameter, snapshot)) =>
+      "ok {parameter.label} {snapshot.calibration.value(parameter)}"
     :calibration(snapshot) => format_calibration(snapshot)
     :faults(codes) => "ok faults {if codes.is_empty() { "none" } else { codes.join(" ") }}"
     :write(:faults_cleared) => "ok faults cleared"

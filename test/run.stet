@@ -112,6 +112,7 @@ fn check_events_survive_flood(port: net.Port) {
   for _ in 0..10 { _ = read_reply(edit log, "warn: key refused ") }
   expect_line(edit log, "warn: refusals not logged count=99990")
   expect_line(edit log, `info: unlocked tester="127.0.0.1"`)
+  _ = read_reply(edit log, `info: calibration changed tester="127.0.0.1" by="write" revision=1 `)
   expect_line(edit log, `info: power cycled tester="127.0.0.1"`)
 
   _ = Exec.signal(server, :term, false)
