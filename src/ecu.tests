@@ -12,7 +12,20 @@ type Seconds = Int where 1 <= it <= 6
 type Action = extended | default | seed | own_key | wrong_key | write | power_cycle | ping | status
 type Step = act(Tester, Action) | unlock(Tester) | guess(Tester) | pause(Seconds)
 
-data ModelSession { is_extended: Bool = false, is_unlocked: Bool = false, idle_seconds: Int = 0 }
+data ModelSession {
+  is_extended: Bool = false,
+  is_unlocked: Bool = false,
+  idle_seconds: Int = 0,
+  draft: Map<Parameter, Int> = Map(),
+}
+
+// Every calibration that hasn't been taken back, with the live one last. None is forgotten, but
+// only `undoable` of them can be taken back.
+data ModelMemory {
+  versions: List<List<Int>> = [[800, 6_500, 0, 96]],
+  undoable: Int = 0,
+  revision: Int = 0,
+}
 
 // Sessions last 6 s, and the wait runs from 2 s to a ceiling of 7 s.
 data Model {
@@ -20,6 +33,7 @@ data Model {
   seed_owner: Tester? = none,
   failures: Int = 0,
   wait_seconds: Int = 0,
+  memory: ModelMemory = ModelMemory {},
 }
 
 fn Model.end_session(edit self, tester: Tester) {
@@ -48,7 +62,7 @@ fn Model.act(edit self, tester: Tester, action: Action) -> Text {
     }
     :write => if @sessions[tester].is_unlocked { "ok faults cleared" } else { "error locked:" }
     :power_cycle => {
-      self = Model {}
+      self = Model { memory: @memory }
       "ok power cycled"
     }
     :ping => "ok pong"
@@ -108,6 +122,10 @@ fn Rig.act(edit self, tester: Tester, action: Action) -> Text {
     :power_cycle => "power-cycle"
   }
 
+  @ask(tester, line)
+}
+
+fn Rig.ask(edit self, tester: Tester, line: Str) -> Text {
   :request(request) = protocol.parse(line) else panic("not a request")
   secret = Secret.from_hex(codec.hex(secret_bytes)) else panic("not a secret")
   reply = protocol.format(@unit.handle(edit @sessions[tester], request, secret, @now))
@@ -125,19 +143,21 @@ fn compare(edit rig: Rig, edit model: Model, tester: Tester, actions: [Action]) 
   }
 }
 
-test "three testers get the replies that the model gives" (steps: List<Step>) {
-  var rig = Rig.new(), model = Model {}
-  for step in steps {
-    match step {
-      :act(tester, action) => compare(edit rig, edit model, tester, [action])
-      :unlock(tester) => compare(edit rig, edit model, tester, [:extended, :seed, :own_key])
-      :guess(tester) => compare(edit rig, edit model, tester, [:extended, :seed, :wrong_key])
-      :pause(seconds) => {
-        rig.now += seconds * 1s
-        model.pause(seconds)
-      }
+fn take_step(edit rig: Rig, edit model: Model, step: Step) {
+  match step {
+    :act(tester, action) => compare(edit rig, edit model, tester, [action])
+    :unlock(tester) => compare(edit rig, edit model, tester, [:extended, :seed, :own_key])
+    :guess(tester) => compare(edit rig, edit model, tester, [:extended, :seed, :wrong_key])
+    :pause(seconds) => {
+      rig.now += seconds * 1s
+      model.pause(seconds)
     }
   }
+}
+
+test "three testers get the replies that the model gives" (steps: List<Step>) {
+  var rig = Rig.new(), model = Model {}
+  for step in steps { take_step(edit rig, edit model, step) }
 }
 
 test "any two requests at any stage leave a session where the model does" {
@@ -169,4 +189,143 @@ test "a wait of less than a millisecond isn't shown as none" {
 
   rig.now += 2s - 1us
   expect rig.act(0, :seed) == "error locked-out: failures=3 wait-ms=1"
+}
+
+type Tuning =
+  | write(Parameter, Int)
+  | stage(Parameter, Int)
+  | apply(revision: Int)
+  | undo(revision: Int)
+  | draft
+  | discard
+  | calibration
+
+fn Tuning.line(self) -> Text {
+  match self {
+    :write(parameter, value) => "write {parameter.label} {value}"
+    :stage(parameter, value) => "stage {parameter.label} {value}"
+    :apply(revision) => "apply {revision}"
+    :undo(revision) => "undo {revision}"
+    :draft => "draft"
+    :discard => "discard"
+    :calibration => "calibration"
+  }
+}
+
+fn ModelMemory.live(self) -> List<Int> { @versions[@versions.size - 1] }
+
+fn ModelMemory.store(edit self, values: Map<Parameter, Int>) {
+  var next = @live()
+  for parameter, value in values { next[Int(parameter)] = value }
+  @versions.push(next)
+  @undoable = min(@undoable + 1, 16)
+  @revision += 1
+}
+
+// Returns the reply, without any advice that follows an error's code.
+fn Model.tune(edit self, tester: Tester, tuning: Tuning) -> Text {
+  edit session = @sessions[tester]
+  session.idle_seconds = 0
+  match tuning {
+    :calibration => {
+      [idle, rev, trim, fan] = @memory.live() else panic("there are four values")
+      values = "idle-speed={idle} rev-limit={rev} fuel-trim={trim} fan-start={fan}"
+      "ok calibration revision={@memory.revision} {values}"
+    }
+    :draft | :discard => {
+      if tuning is :discard { session.draft.clear() }
+      var listed = ""
+      for parameter in Parameter.all {
+        if session.draft.get(parameter) is some(value) { listed.add(" {parameter.label}={value}") }
+      }
+
+      if listed.is_empty() { "ok draft none" } else { "ok draft{listed}" }
+    }
+    _ if not session.is_unlocked => "error locked"
+    :write(parameter, value) | :stage(parameter, value)
+      if value < parameter.low or value > parameter.high => "error out-of-range"
+    :write(parameter, value) => {
+      @memory.store(Map.of_pairs([(parameter, value)]))
+      "ok {parameter.label} {value}"
+    }
+    :stage(parameter, value) => {
+      session.draft[parameter] = value
+      "ok staged {parameter.label} {value}"
+    }
+    :apply(revision) | :undo(revision) if revision != @memory.revision =>
+      "error conflict: revision={@memory.revision}"
+    :apply(_) if session.draft.is_empty() => "error no-draft"
+    :apply(_) => {
+      @memory.store(replace(edit session.draft, Map()))
+      "ok applied revision={@memory.revision}"
+    }
+    :undo(_) if @memory.undoable == 0 => "error nothing-to-undo"
+    :undo(_) => {
+      _ = @memory.versions.pop()
+      @memory.undoable -= 1
+      @memory.revision += 1
+      "ok undone revision={@memory.revision}"
+    }
+  }
+}
+
+// Compares the reply, and then the calibration and the draft that the tester sees.
+fn compare_tuning(edit rig: Rig, edit model: Model, tester: Tester, first: Tuning) {
+  for tuning in [first, :calibration, :draft] {
+    reply = rig.ask(tester, tuning.line())
+    essence = if reply.starts_with("error conflict:") { reply[..] } else { reply.cut(':').0 }
+    expect essence == model.tune(tester, tuning)
+  }
+}
+
+// A value is drawn as a distance from its lowest, which may take it just outside a narrow range. A
+// revision is drawn as a distance from the unit's. Runs of changes and undos reach past sixteen.
+type Offset = Int where -1 <= it <= 51
+type Slip = Int where -1 <= it <= 1
+type Times = Int where 1 <= it <= 20
+
+type TuningStep =
+  | other(Step)
+  | write(Parameter, Offset)
+  | stage(Parameter, Offset)
+  | discard
+  | apply(Slip)
+  | undo(Slip)
+  | changes(Times)
+  | undos(Times)
+
+fn TuningStep.tunings(self, revision: Int) -> List<Tuning> {
+  match self {
+    :other(_) => []
+    :write(parameter, offset) => [:write(parameter, parameter.low + offset)]
+    :stage(parameter, offset) => [:stage(parameter, parameter.low + offset)]
+    :discard => [:discard]
+    :apply(slip) => [:apply(revision + slip)]
+    :undo(slip) => [:undo(revision + slip)]
+    :changes(times) => List.filled_by(times, i => Tuning.write(:rev_limit, 4_000 + revision + i))
+    :undos(times) => List.filled_by(times, i => Tuning.undo(revision + i))
+  }
+}
+
+test "drafts, revisions and undos go as the model says" (steps: List<(Tester, TuningStep)>) {
+  var rig = Rig.new(), model = Model {}
+  for tester in 0..3 { take_step(edit rig, edit model, :unlock(tester)) }
+  for (tester, step) in steps {
+    if step is :other(other) { take_step(edit rig, edit model, other) }
+    for tuning in step.tunings(model.memory.revision) {
+      compare_tuning(edit rig, edit model, tester, tuning)
+    }
+  }
+}
+
+test "each request about the calibration keeps a session alive, even if it's refused" {
+  var rig = Rig.new(), model = Model {}
+  take_step(edit rig, edit model, :unlock(0))
+  line = each("calibration", "stage fuel-trim 1", "draft", "discard", "apply 7", "undo 0")
+  for _ in 0..2 {
+    rig.now += 5s
+    _ = rig.ask(0, line)
+  }
+
+  expect rig.act(0, :status).contains("access=unlocked")
 }
