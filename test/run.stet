@@ -120,6 +120,47 @@ fn check_events_survive_flood(port: net.Port) {
   stop_bench(server)
 }
 
+const rival_drafts: List<Str> = [
+  "idle-speed=700 rev-limit=5000 fuel-trim=-10 fan-start=90",
+  "idle-speed=1100 rev-limit=7400 fuel-trim=20 fan-start=110",
+]
+
+// Two testers send a whole calibration at once, a thousand times over, and never leave a mixture.
+fn check_rival_drafts(port: net.Port) {
+  server = start_bench(port, log: :pipe)
+  sockets = List.filled_by(2, _ => net.connect("127.0.0.1", port))
+  var rivals = sockets.map(socket => greeted_tester(socket)), log = log_of(server)
+  for edit rival in rivals {
+    unlock_and_write(edit rival)
+    _ = read_reply(edit log, "info: unlocked ")
+    _ = read_reply(edit log, "info: calibration changed ")
+  }
+
+  for revision in 3..1_003 {
+    for at in [revision % 2, 1 - revision % 2] {
+      for value in rival_drafts[at].words() { rivals[at].send("stage {value.replace("=", " ")}\n") }
+      rivals[at].send("apply {revision - 1}\n")
+      rivals[at].flush()
+    }
+
+    var replies = List<Text>()
+    for edit rival in rivals {
+      for _ in 0..4 { _ = read_reply(edit rival, "ok staged ") }
+      replies.push(read_reply(edit rival, ""))
+    }
+
+    winner = replies.find("ok applied revision={revision}") else panic("nobody won: {replies}")
+    if replies[1 - winner] != "error conflict: revision={revision}" { panic("no loser: {replies}") }
+    state = "revision={revision} {rival_drafts[winner]}"
+    rivals[1 - winner].send("calibration\n")
+    expect_line(edit rivals[1 - winner], "ok calibration {state}")
+    logged = read_reply(edit log, `info: calibration changed tester="127.0.0.1" by="apply" `)
+    if logged.replace("_", "-") != state { panic("expected {state}, but logged {logged}") }
+  }
+
+  stop_bench(server)
+}
+
 fn check_count_logged_at(signal: unix.SignalKind, ending: exec.StopResult, port: net.Port) {
   server = start_bench(port, log: :pipe)
   socket = net.connect("127.0.0.1", port)
@@ -161,6 +202,7 @@ fn log_of(server: exec.Child) -> Connection {
 fn main() {
   port = settings.port("PORT") else panic("PORT isn't set")
   check_many_testers(port)
+  check_rival_drafts(port)
   check_full_bench(port)
   check_events_survive_flood(port)
   check_count_logged_at(:term, :exited(0), port)
