@@ -42,11 +42,19 @@ pub type Draft { values: [Int?; parameter_count] = [none; parameter_count] }
     if @values[Int(parameter)] is some(value) { parameter.low <= value <= parameter.high }
   }
 
-pub fn Draft.new() -> Draft { Draft {} }
+pub fn Draft.new() -> Draft {
+  claim result.is_empty()
+
+  Draft {}
+}
 
 pub fn Draft.value(self, parameter: Parameter) -> Int? { @values[Int(parameter)] }
 
-pub fn Draft.is_empty(self) -> Bool { @values.all(value => value is none) }
+pub fn Draft.is_empty(self) -> Bool {
+  claim result == every parameter: Parameter { @value(parameter) is none }
+
+  Parameter.all.all(parameter => @value(parameter) is none)
+}
 
 pub type StageAnswer = staged(Parameter, Int) | out_of_range(Parameter)
 

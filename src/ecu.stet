@@ -138,6 +138,50 @@ pub fn Ecu.handle(
   claim identical(@memory, old @memory)
     or result is :write(:calibrated(_, _) | :applied(_) | :undone(_) | :faults_cleared)
 
+  // The revision counts the changes, so a tester who finds it unmoved has missed none.
+  spec is_change = result is :write(:calibrated(_, _) | :applied(_) | :undone(_))
+  claim @memory.revision == (old @memory).revision + if is_change { 1 } else { 0 }
+  claim if @memory.revision == (old @memory).revision {
+    @memory.calibration == (old @memory).calibration and @memory.past == (old @memory).past
+  }
+
+  // Nobody applies or undoes over a change that they haven't seen.
+  claim if request is :write(:apply(seen) | :undo(seen)) and seen != (old @memory).revision {
+    identical(@memory, old @memory) and session.draft == draft
+  }
+
+  // A draft is never split: all of it is live, or all of it is still staged and nothing has
+  // changed.
+  claim if request is :write(:apply(_)) {
+    (every parameter: Parameter {
+      if draft.value(parameter) is some(value) { @memory.value(parameter) == value }
+    }) or (session.draft == draft and identical(@memory, old @memory))
+  }
+
+  // An unlocked session stages a value that's in its range, and no other.
+  claim if request is :stage(parameter, value) and stage is :unlocked {
+    if parameter.low <= value <= parameter.high {
+      result == :stage(:staged(parameter, value))
+    } else {
+      result == :stage(:out_of_range(parameter))
+    }
+  }
+
+  // What each request leaves in the draft, and what the tester is shown of it.
+  claim every parameter: Parameter {
+    session.draft.value(parameter) == match request {
+      :start_session(_) | :power_cycle | :discard => none
+      :write(:apply(_)) if is_change => none
+      :stage(named, value) if named == parameter and result is :stage(:staged(_, _)) => value
+      else => draft.value(parameter)
+    }
+  }
+
+  claim if request is :draft | :discard { result == :draft(session.draft) }
+
+  // No draft outlives its session, and nobody unlocks to find values that are already staged.
+  claim if has_lapsed or result is :key(:unlocked) { session.draft.is_empty() }
+
   // Anyone, at any stage, reads what's stored.
   claim if request is :read(parameter) { result == :value(parameter, @memory.value(parameter)) }
   claim if request is :calibration { result == :calibration(@memory.snapshot()) }

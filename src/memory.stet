@@ -132,3 +132,22 @@ fn Memory.begin_undoable_change(edit self) {
   @past.push(@calibration)
   @revision += 1
 }
+
+// An undo at the present revision cancels the `write` or `apply` before it, whatever that was. It
+// also leaves the earlier changes to be undone in their turn, unless the oldest was pushed out.
+pub fn undo_cancels_a_change(
+  take memory: Memory,
+  write: Write,
+  draft: Draft,
+  later_draft: Draft,
+) -> Bool {
+  claim result
+
+  before = copy memory
+  if memory.carry_out(write, draft) is not :calibrated(_, _) | :applied(_) { return true }
+  answer = memory.carry_out(:undo(memory.revision), later_draft)
+  answer is :undone(_)
+    and memory.calibration == before.calibration
+    and memory.past == before.past.last_items(15)
+    and memory.faults == before.faults
+}
