@@ -1,6 +1,6 @@
 # Bench ECU
 
-A simulated engine control unit that testers reach over TCP, with a plain line-by-line client such as `nc`. A tester unlocks a session with a seed and a key, and may then set calibration values and clear fault codes. Wrong keys bring longer and longer waits.
+A simulated engine control unit that testers reach over TCP, with a plain line-by-line client such as `nc`. A tester unlocks a session with a seed and a key, and may then draft, apply and undo calibrations, and clear fault codes. Wrong keys bring longer and longer waits.
 
 ## Running it
     stet build
@@ -31,6 +31,24 @@ Connect with `nc 127.0.0.1 9000`, and type the lines that are marked `>`. Your s
 The key is the SipHash-2-4 of the seed's 32 characters, keyed with the secret's 16 bytes, and written as its 8 bytes in hex, low byte first. With OpenSSL 3:
 
     printf %s 00112233445566778899aabbccddeeff | openssl mac -macopt hexkey:$WORKSHOP_SECRET -macopt size:8 SIPHASH
+
+## Changing a calibration
+A `write` is live at once. To change several values together, stage them in your session's draft, and apply it whole:
+
+    > calibration
+    ok calibration revision=1 idle-speed=900 rev-limit=6500 fuel-trim=0 fan-start=96
+    > stage idle-speed 1000
+    ok staged idle-speed 1000
+    > stage fuel-trim -5
+    ok staged fuel-trim -5
+    > apply 1
+    ok applied revision=2
+    > undo 2
+    ok undone revision=3
+
+A *change* is an accepted `write`, `apply` or `undo`, and each adds 1 to the unit's revision. Give `apply` and `undo` the revision that you last saw. If the unit is at any other, you get `error conflict: revision=N`, nothing changes, and you keep your draft.
+
+Nobody else sees your draft, and it ends with your session. `undo` takes back a `write` or an `apply` whoever made it, and another `undo` goes further back. The unit remembers the latest 16 that can be undone. They and the revision survive a power cycle, but not a restart.
 
 ## Commands
 Each reply is one line, which begins with `ok` or `error CODE:`. Only `help` sends other lines first, and they begin with `#`.
@@ -77,7 +95,10 @@ Events have no limit, and the bench doesn't wait for its log. So a tester who cy
 Proved, for every request that the control unit handles:
 - **Sessions.** `session extended`, `session default` and `power-cycle` leave the session that they should, with no seed and no unlock. After the idle timeout or anyone's power cycle, a session's next request finds it in the default session and locked. Otherwise only a granted seed or a key attempt moves it. A refused seed or key gets a reason that's true.
 - **Unlocking.** A session unlocks exactly when it sends the right key for the latest seed, and that seed was its own and is still unused. An attempt uses the seed up, and each seed is 16 random bytes that were drawn just for it. The right key is the SipHash described above, in either case, and no other word.
-- **Writes.** They're refused unless the session is unlocked. There, a value in its range is stored, one outside it changes nothing, and `clear-faults` empties the list. Each leaves all else alone, and nothing else changes a calibration value or a fault code. `read` and `faults` answer with what's stored, and calibration values stay in their ranges.
+- **Writes.** `write`, `stage`, `apply`, `undo` and `clear-faults` are refused unless the session is unlocked. There, `write` stores a value in its range, one outside it changes nothing, and `clear-faults` empties the list. Each leaves the other values and fault codes alone, and nothing but these two, `apply` and `undo` changes any. `read`, `calibration` and `faults` answer with what's stored, and calibration values stay in their ranges.
+- **Revisions.** Each change adds 1, and nothing else moves the revision. The values never change without it. `apply` and `undo` are accepted exactly when the session is unlocked, they name the unit's revision, and there's something to apply or undo. Otherwise they get the first of `locked`, `conflict` and `no-draft` or `nothing-to-undo` that fits, and change nothing.
+- **Drafts.** `stage` puts a value in its range in the draft, and refuses any other. `draft` answers with just what's staged. An accepted `apply` stores all of it in one change, leaves the other values alone and empties the draft. Otherwise only `discard` or the session's end empties it, and both always do. A session that has just unlocked has nothing staged.
+- **Undoing.** Each accepted `write` or `apply` remembers the four values from just before it, and only a seventeenth pushes out the oldest. An undo restores exactly the latest of those and forgets it, and leaves the draft and the fault codes alone.
 - **The lockout.** Every wrong key is counted, and only the right key or a power cycle resets the count. No seed is granted until the wait is over or the power is cycled, and a locked extended session then gets one. The wait starts at the third wrong key and doubles. It never decreases as the count grows, and never exceeds the ceiling.
 - **What a reply shows.** Its `failures` and `wait-ms` are the count and the wait that are enforced, with the wait rounded up to a millisecond.
 - **Secrecy.** Given the same random bytes and times, a reply and the state that it leaves are the same whatever the secret is, and whatever word follows `key`, apart from whether that key unlocks the session (src/secrecy.stet).
@@ -98,4 +119,4 @@ Only tested:
 - the wording of replies, apart from the count and the wait, and that each request gets its reply
 - what the log's lines say, apart from the number in a count, and that a count comes before its event
 - that the count is logged when a signal stops the bench, and that a flood of refusals makes a paused log drop nothing
-- opening and closing connections, and testers who act at the same time
+- opening and closing connections, and testers who act at the same time, including that their changes are logged in order
