@@ -1,5 +1,4 @@
 // A calibration: four values that belong together, and a draft of changes to them.
-import arrays
 
 pub table Parameter | label: Str   | low: Int | high: Int | factory: Int | unit: Str {
   idle_speed        | "idle-speed" | 600      | 1_200     | 800          | "rpm"
@@ -21,7 +20,9 @@ pub type Calibration { values: [Int; parameter_count] }
   claim every parameter: Parameter { parameter.low <= @values[Int(parameter)] <= parameter.high }
 
 pub fn Calibration.factory() -> Calibration {
-  Calibration { values: arrays.map(Parameter.all, parameter => parameter.factory) }
+  var values = [0; parameter_count]
+  for parameter in Parameter.all { values[Int(parameter)] = parameter.factory }
+  Calibration { values }
 }
 
 pub fn Calibration.value(self, parameter: Parameter) -> Int {
