@@ -1,7 +1,7 @@
 # Notes
 
 ## Open questions
-None.
+- **May an error reply repeat a key?** The ticket "Show the line that wasn't understood" asks for every such line back, but a slip such as `kye KEY` or `key KEY now` would then send the expected key, or the secret, against rule 1. The ticket doesn't name that rule, so it stands, and the reply hides whatever has a key's shape (rule 16). Comparing with the real key instead would let a tester try keys without limit. The price is that a number of 16 digits or more is hidden too, and that fewer than 16 digits of a key, or a key that isn't in hex, are shown like any other text. Is that the right line to draw?
 
 ## Rules that must always hold
 1. The expected key and the workshop secret are never sent or logged. No reply, and nothing in the log, depends on the secret or on any key, apart from whether a key was right.
@@ -18,6 +18,8 @@ None.
 12. A draft goes in whole or not at all, and only at the revision that its tester named. Nobody ever sees part of one applied.
 13. Only its own session sees a draft, and no draft outlives its session.
 14. An undo restores exactly the values from before the change that it takes back, and only at the revision that its tester named. It takes back the latest `write` or `apply` that hasn't been taken back, of the 16 at most that the unit remembers.
+15. An `unknown-command`, `unknown-parameter` or `bad-value` reply is one line of printable ASCII, whatever was typed. The line that gets it changes nothing, leaves the connection open, and doesn't keep a session alive.
+16. Such a reply shows that line, with a `*` for each hex digit of what may be a key or the secret. That's 16 or more hex digits in a row, or in groups with no other word between them, as in `418B A880 C5AD EBF5`, `41:8b:…` or `0x41, 0x8b, …`. Only the line decides what's hidden, and never the real key or secret.
 
 ## Other rules
 - All testers share one control unit, with one count of wrong keys and one valid seed. So one tester's wrong keys make everyone wait, and one tester's new seed replaces another's. Each connection has its own session.
@@ -28,13 +30,15 @@ None.
 - Any one word after `key` uses up the seed, and counts as a wrong key unless it's right. A key that's sent without a valid seed isn't compared, and doesn't count as wrong.
 - The wait runs from the wrong key. Asking for a seed during it doesn't extend it, and a session that's already unlocked stays so.
 - If the ceiling is below the first delay, every wait is the ceiling.
-- A session lapses as soon as it has been idle for the whole timeout, with no notice. Any request keeps it alive, even a refused one, but `help`, a blank line and a line that can't be understood don't. That includes one that gets `unknown-parameter` or `bad-value`.
+- A session lapses as soon as it has been idle for the whole timeout, with no notice. Any request keeps it alive, even a refused one, but `help` and a blank line don't.
 - A value or a revision that doesn't fit in a signed 64-bit number gets `bad-value`.
 - A staged value counts even if it equals the live one, so such a draft can be applied.
-- A connection is closed once it has been silent for an hour more than the idle timeout, if a line has over 1,024 bytes, or if its replies back up unread for a minute. A line that can't be understood leaves it open.
+- A connection is closed once it has been silent for an hour more than the idle timeout, if a line has over 1,024 bytes, or if its replies back up unread for a minute.
 - One machine may take every connection. There's no limit for each address.
 - When the bench is full, a connection that hasn't sent a line yet may be closed to make room.
 - A line that's cut short by a dropped connection isn't carried out.
 - Commands and keys may be in either case, and a blank line gets no reply.
+- A form feed separates words as a space does, but an error reply shows it as `?`.
+- Keys are hidden before a line is cut to 60 characters, so the cut never shows the start of one.
 - The log names a tester by IP address. A count of refusals names nobody.
 - SIGTERM and SIGINT give unfinished requests up to four seconds. SIGHUP closes every connection at once, and the bench then ends by that signal, unless it was started under `nohup`.
