@@ -17,6 +17,72 @@ test "a line is cut to 60 characters after its gaps are closed up" {
   expect shown("{start}€") == "{start}??..."
 }
 
+const key = "418BA880c5adebf5"
+const stars = "****************"
+
+test "16 hex digits in a row are hidden, and the rest of the line is shown" {
+  (before, after) = each(("", ""), ("kye ", ""), ("read ", " now"), ("key", ""), ("x", "z!"))
+  expect shown("{before}{key}{after}") == "{before}{stars}{after}"
+  expect shown("{before}{key}{key}{after}") == "{before}{stars}{stars}{after}"
+}
+
+test "a key or a secret that's split into groups is hidden" {
+  expect shown("key 418B A880\t C5AD EBF5 now") == "key **** **** **** **** now"
+  expect shown("41:8b:a8:80:c5:ad:eb:f5") == "**:**:**:**:**:**:**:**"
+  expect shown("key 0x418BA880, 0xC5ADEBF5") == "key *x********, *x********"
+  expect shown("read 4€18BA880C5ADEBF5") == "read *???***************"
+  expect shown("{key}0123 456789abcdef") == "{stars}**** ************"
+}
+
+test "the cut doesn't show the start of a key" {
+  start = "x".repeat(44)
+  expect shown("{start} {key}") == "{start} {stars[..15]}..."
+  expect shown("{start} 418B A880 C5AD EBF5") == "{start} **** **** **** ..."
+  expect shown("{start}{start} {key}") == "{"x".repeat(60)}..."
+}
+
+test "what's too short for a key is shown" {
+  line = each(
+    "read 418BA880C5ADEBF",
+    "write idle-speed 1234567890123.45",
+    "key 418B A880 C5AD EBF",
+    "418BA880 or C5ADEBF5",
+    "418BA880xC5ADEBF5",
+    "0x418BA880C5ADEBF",
+  )
+  expect shown(line) == line
+}
+
+// Rule 16 of NOTES.md, worked out slowly.
+fn plainly_hidden(line: [u8]) -> List<u8> {
+  var in_runs = copy line
+  for at in 0..=line.size - 16 {
+    if line[at..at + 16].all(is_hex) { in_runs[at..at + 16].fill('*') }
+  }
+
+  // Each piece is a word, or what stands between two words.
+  pieces = in_runs.chunks_by(is_in_word)
+  var hidden = List<u8>()
+  for row in pieces.chunks_by(piece => digits_in(piece) is not none) {
+    is_key = row.sum(piece => digits_in(piece) else 0) >= 16
+    for byte in concat(row) {
+      hidden.push(if is_key and is_hex(byte) { '*' } else { byte })
+    }
+  }
+
+  hidden
+}
+
+fn is_hex(byte: u8) -> Bool { byte.to_digit(16) is not none }
+fn is_in_word(byte: u8) -> Bool { byte.to_digit(36) is not none or byte == '*' }
+
+// This is none for a word that isn't a group of hex digits.
+fn digits_in(piece: [u8]) -> Int? {
+  if not is_in_word(piece[0]) { return 0 }
+  digits = if piece.starts_with("0x") { piece[2..] } else { piece }
+  if digits.all(byte => is_hex(byte) or byte == '*') { digits.size } else { none }
+}
+
 // The ticket's three steps, one after another.
 fn plainly_shown(line: [u8]) -> Text {
   words = line.split_where(byte => byte is ' ' | '\t' | '\r').filter(word => not word.is_empty())
@@ -25,19 +91,24 @@ fn plainly_shown(line: [u8]) -> Text {
   if text.size <= 60 { text } else { "{text[..60]}..." }
 }
 
-type Stroke = space | tab | carriage_return | byte(u8)
+type Nibble = Int where 0 <= it <= 15
+type Stroke = space | tab | carriage_return | digit(Nibble) | hex_prefix | byte(u8)
 type Repeats = Int where 1 <= it <= 20
 
-test "any line is shown as the three steps say" (strokes: List<(Stroke, Repeats)>) {
+test "any line is shown as the three steps say, with its keys hidden" (
+  strokes: List<(Stroke, Repeats)>,
+) {
   var line = List<u8>()
   for (stroke, repeats) in strokes {
-    line.grow_by(repeats, match stroke {
-      :space => ' '
-      :tab => '\t'
-      :carriage_return => '\r'
-      :byte(byte) => byte
-    })
+    match stroke {
+      :space => line.grow_by(repeats, ' ')
+      :tab => line.grow_by(repeats, '\t')
+      :carriage_return => line.grow_by(repeats, '\r')
+      :digit(nibble) => line.extend(nibble.hex(1).repeat(repeats))
+      :hex_prefix => line.extend("0x")
+      :byte(byte) => line.grow_by(repeats, byte)
+    }
   }
 
-  expect shown(line) == plainly_shown(line)
+  expect shown(line) == plainly_shown(plainly_hidden(line))
 }
