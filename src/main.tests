@@ -14,6 +14,11 @@ const no_draft = "error no-draft: stage a value first"
 const nothing_to_undo = "error nothing-to-undo: the unit remembers no earlier calibration"
 const changed = `info: calibration changed tester="127.0.0.1" `
 const not_extended = "error not-extended: start an extended session first"
+const unknown_command = "error unknown-command: type help for the commands; you sent: "
+const unknown_parameter = "error unknown-parameter: type help for the names; you sent: "
+
+const bad_value =
+  "error bad-value: a value is a whole number, in the range that help shows; you sent: "
 
 fn with_bench(options: [Str] = [], scenario: fn()) {
   settings: List<Str> = ["--listen", "127.0.0.1:8090", "WORKSHOP_SECRET={secret_digits}"]
@@ -70,10 +75,91 @@ test "a tester is greeted, reads a value and leaves" with scenarios {
 
 test "case, spacing, blank lines and typing slips are forgiven" with scenarios {
   with_bench(() => {
-    expect ask("ann", "raed rev-limit") == "error unknown-command: type help for the commands"
-    expect ask("ann", "read boost") == "error unknown-parameter: type help for the names"
+    expect ask("ann", "raed rev-limit") == "{unknown_command}raed rev-limit"
+    expect ask("ann", "read boost") == "{unknown_parameter}read boost"
     expect write_bytes("ann", [0xff, 0, '\n'], 1s).bytes().starts_with("error unknown-command")
     expect ask("ann", "\n  READ \t Rev-Limit \r") == "ok rev-limit 6500"
+  })
+}
+
+test "an unknown command or parameter is shown as it was typed" with scenarios {
+  with_bench(() => {
+    for line in ["stauts", "write idle-speed"] {
+      expect ask("ann", line) == "{unknown_command}{line}"
+    }
+
+    expect ask("ann", "ping") == "ok pong"
+    for line in ["read Idel-Speed", "stage boost x"] {
+      expect ask("ann", line) == "{unknown_parameter}{line}"
+    }
+  })
+}
+
+test "a bad value is shown in any session, and changes nothing" with scenarios {
+  with_bench(() => {
+    expect ask("ann", "write idle-speed 9o0") == "{bad_value}write idle-speed 9o0"
+    unlock("ann")
+    for line in ["write idle-speed 9o0", "undo last"] {
+      expect ask("ann", line) == "{bad_value}{line}"
+    }
+
+    expect ask("ann", "calibration") == "ok calibration revision=0 {factory_values}"
+  })
+}
+
+test "a line is shown with its gaps closed up, and its invisible bytes marked" with scenarios {
+  (line, reply) = each(
+    ("  stage\t fuel-trim   1.5\r", "{bad_value}stage fuel-trim 1.5"),
+    ("ping{" ".repeat(100)}now", "{unknown_command}ping now"),
+    ("read\u{a0}rev-limit", "{unknown_command}read??rev-limit"),
+    ("\u{1b}[Aping", "{unknown_command}?[Aping"),
+    ("read\u{c}boost", "{unknown_parameter}read?boost"),
+  )
+  with_bench(() => { expect ask("ann", line) == reply })
+}
+
+test "only the first 60 characters of a line are shown" with scenarios {
+  with_bench(() => {
+    sixty = "x".repeat(60)
+    expect ask("ann", sixty) == "{unknown_command}{sixty}"
+    for size in [61, 1_024] {
+      expect ask("ann", "x".repeat(size)) == "{unknown_command}{sixty}..."
+    }
+  })
+}
+
+test "a line that's understood and refused isn't shown" with scenarios {
+  with_bench(() => {
+    expect ask("ann", "write idle-speed 5000") == locked
+    unlock("ann")
+    expect ask("ann", "write idle-speed 5000")
+      == "error out-of-range: idle-speed is 600 to 1200 rpm"
+  })
+}
+
+test "a line that isn't understood isn't logged, and keeps no session alive" with scenarios {
+  (line, start) =
+    each(("pnig", unknown_command), ("read boost", unknown_parameter), ("undo x", bad_value))
+  with_bench(["--idle-timeout", "500ms"], () => {
+    since = checkpoint()
+    unlock("ann")
+    for _ in 0..10 { expect ask("ann", line) == "{start}{line}" }  // Each takes about 100 ms.
+    expect ask("ann", "status") == "ok session=default access=locked failures=0 wait-ms=0"
+    expect since.log_lines() == [`info: unlocked tester="127.0.0.1"`]
+  })
+}
+
+test "a key in a line that isn't understood is hidden, and keeps its attempt" with scenarios {
+  with_bench(() => {
+    start_extended("ann")
+    key = next_key("ann")
+    stars = "*".repeat(16)
+    expect ask("ann", "kye {key}") == "{unknown_command}kye {stars}"
+    expect ask("ann", "key\u{a0}{key.upper_ascii()}") == "{unknown_command}key??{stars}"
+    expect ask("ann", "key {key[..8]} {key[8..]}") == "{unknown_command}key ******** ********"
+    expect ask("ann", "read {secret_digits}") == "{unknown_parameter}read {stars}{stars}"
+    expect ask("ann", "undo x{key}") == "{bad_value}undo x{stars}"
+    expect ask("ann", "key {key}") == "ok unlocked"
   })
 }
 
@@ -381,7 +467,8 @@ test "stage is refused just as write is, and the draft is kept" with scenarios {
     for tester in ["ann", "bob", "cat"] {
       for rest in ["boost x", "{name} x", "{name} {low - 1}", "{name} {high + 1}", "{name}"] {
         refusal = ask(tester, "write {rest}")
-        expect refusal.starts_with("error ") and ask(tester, "stage {rest}") == refusal
+        expect refusal.starts_with("error ")
+        expect ask(tester, "stage {rest}") == refusal.replace("you sent: write", "you sent: stage")
       }
     }
 
@@ -964,9 +1051,9 @@ table World | secret: [u8; 16] | wrong_digit: Size {
 // What the testers received, and what the server printed and logged from its start to its end.
 data Observed { replies: List<Text> = [], output: Text = "", log: List<Text> = [] }
 
-// Has each tester send its line, in which RIGHT and WRONG stand for keys for the latest seed, and
-// SECRET for the secret. Both worlds get the same random numbers and timing, so that seeds and
-// waits can be compared too.
+// Has each tester send its line, in which RIGHT and WRONG stand for keys for the latest seed,
+// SPLIT for the right one in two halves, and SECRET for the secret. Both worlds get the same random
+// numbers and timing, so that seeds and waits can be compared too.
 fn observe(world: World, script: [(Str, Str)]) -> Observed {
   secret = codec.hex(world.secret)
   var observed = Observed {}, key = "0".repeat(16)
@@ -978,7 +1065,11 @@ fn observe(world: World, script: [(Str, Str)]) -> Observed {
       for (tester, line) in script {
         at = world.wrong_digit
         wrong_key = "{key[..at]}{if key[at] == '0' { 1 } else { 0 }}{key[at + 1..]}"
-        typed = line.replace("RIGHT", key).replace("WRONG", wrong_key).replace("SECRET", secret)
+        typed = line
+          .replace("RIGHT", key)
+          .replace("WRONG", wrong_key)
+          .replace("SECRET", secret)
+          .replace("SPLIT", "{key[..8]} {key[8..]}")
         reply = ask(tester, typed)
         if reply.strip_prefix("ok seed ") is some(seed) {
           key = codec.hex(siphash.siphash(world.secret, seed).le_bytes())
@@ -1024,6 +1115,8 @@ const probes: List<Str> = [
   "apply xRIGHT",
   "undo xRIGHT",
   "session RIGHT",
+  "kye WRONG",
+  "key SPLIT",
   "seed",
   "key WRONG",
   "key SECRET",

@@ -1,13 +1,15 @@
-// The text of the line protocol. No reply repeats what a tester typed, since that may be a key.
+// The text of the line protocol. What a tester typed may hold a key, so a reply only repeats it
+// through `echo.shown`.
 import ./access { Penalty, Refusal }
 import ./calibration { Draft, Parameter }
+import ./echo
 import ./ecu { Reply, Request, Status }
 import ./memory { Snapshot }
 import ./seed_key { Key }
 
 pub type Command = blank | help | quit | request(Request)
 
-pub table BadLine   | reply: Str {
+pub table BadLine   | message: Str {
   unknown_command   | "error unknown-command: type help for the commands"
   unknown_parameter | "error unknown-parameter: type help for the names"
   bad_value         | "error bad-value: a value is a whole number, in the range that help shows"
@@ -48,6 +50,10 @@ fn parse_parameter(name: Str) -> Parameter fails BadLine {
 }
 
 fn parse_number(digits: Str) -> Int fails BadLine { digits.to_int() else fail BadLine.bad_value }
+
+pub fn format_bad_line(bad_line: BadLine, line: [u8]) -> Text {
+  "{bad_line.message}; you sent: {echo.shown(line)}"
+}
 
 pub fn format(reply: Reply) -> Text {
   // The count and the wait reach the tester as the control unit gave them.

@@ -24,12 +24,14 @@ pub fn listener_options(session_timeout: Duration) -> listener.Options {
 }
 
 pub fn serve_tester(edit connection: listener.Connection, secret: Secret) {
-  // All that a tester is sent is fixed text, or the control unit's reply to its latest request.
+  // All that a tester is sent is fixed text, an error that shows its own latest line, or the
+  // control unit's reply to its latest request.
   claim before send_line(_, text) {
     text == protocol.greeting
       or text == protocol.help()
       or text == bye
-      or protocol.BadLine.all.any(bad_line => text == bad_line.reply)
+      or (last listener.Connection.read_line returned line
+        and protocol.BadLine.all.any(bad_line => text == protocol.format_bad_line(bad_line, line)))
       or (last ask_ecu returned reply and text == protocol.format(reply))
   }
 
@@ -79,7 +81,7 @@ pub fn serve_tester(edit connection: listener.Connection, secret: Secret) {
 
     // A typing slip doesn't close the connection. The listener turns web browsers away itself.
     command = protocol.parse(line) catch bad_line {
-      send_line(edit connection, bad_line.reply)
+      send_line(edit connection, protocol.format_bad_line(bad_line, line))
       continue
     }
 

@@ -83,6 +83,21 @@ fn greeted_tester(socket: net.Conn) -> Connection {
   tester
 }
 
+// Sends the longest lines allowed: one with every byte but a line feed, and one of hex digits.
+fn check_slips_are_shown(edit tester: Connection) {
+  odd_bytes = List.filled_by(256, byte => u8(byte)).filter(byte => byte != '\n')
+  script = concat([odd_bytes.repeat(4), "junk\n", "a ".repeat(512), "\n"])
+  start = "error unknown-command: type help for the commands; you sent: "
+  for _ in 0..1_000 {
+    tester.send(script)
+    expect_line(
+      edit tester,
+      start + `????????? ?? ?????????????????? !"#$%&'()*+,-./0123456789:;<...`,
+    )
+    expect_line(edit tester, "{start}{"* ".repeat(30)}...")
+  }
+}
+
 fn check_many_testers(port: net.Port) {
   server = start_bench(port)
   var sockets = List<net.Conn>(), testers = List<Connection>()
@@ -90,6 +105,7 @@ fn check_many_testers(port: net.Port) {
   for socket in sockets { testers.push(greeted_tester(socket)) }
 
   check_seeds_differ(edit testers)
+  check_slips_are_shown(edit testers[0])
   unlock_and_write(edit testers[0])
   exchange(edit testers[1], "read idle-speed", "ok idle-speed 900")
   stop_bench(server)
