@@ -5,9 +5,20 @@
 const max_shown = 60
 const key_size = 16  // in hex digits, of which the secret has twice as many
 
-pub fn shown(line: [u8]) -> Text {
+pub spec fn is_printable(text: [u8]) -> Bool {
+  every byte in text { 32 <= byte <= 126 }
+}
+
+pub fn shown(line: [u8]) -> Text { tidy(hide_groups(hide_runs(line))) }
+
+// Closes up the gaps, marks the bytes that aren't printable, and cuts what's left if it's long.
+fn tidy(line: [u8]) -> Text {
+  claim is_printable(result.bytes) and result.size <= 63
+
   var text = "", is_after_gap = false
-  for byte in hide_groups(hide_runs(line)) {
+  for byte in line {
+    invariant is_printable(text.bytes)
+
     if byte is ' ' | '\t' | '\r' {
       is_after_gap = true
       continue
@@ -23,10 +34,34 @@ pub fn shown(line: [u8]) -> Text {
 
 const hex_digits = ascii_set("0123456789abcdefABCDEF")
 
+spec fn is_hex(byte: u8) -> Bool { byte is '0'..='9' | 'a'..='f' | 'A'..='F' }
+
+// Whether the 16 bytes before `end` are all hex digits.
+spec fn has_key_before(line: [u8], end: Int) -> Bool {
+  16 <= end <= line.size and every at in end - 16..end { is_hex(line[at]) }
+}
+
+// Whether the byte at `at` is one of 16 hex digits in a row, among the line's first `size` bytes.
+spec fn is_in_key(line: [u8], size: Int, at: Int) -> Bool {
+  any end in at + 1..at + 17 { end <= size and has_key_before(line, end) }
+}
+
 // Hides each run of hex digits that's long enough to hold a key, even inside a longer word.
 fn hide_runs(line: [u8]) -> List<u8> {
+  claim result.size == line.size
+  claim every at in 0..line.size {
+    result[at] == if is_in_key(line, line.size, at) { '*' } else { line[at] }
+  }
+
   var hidden = copy line, run_size = 0
   for at, byte in line {
+    invariant hidden.size == line.size and 0 <= run_size <= at
+    invariant every i in at - run_size..at { is_hex(line[i]) }
+    invariant run_size == at or not is_hex(line[at - run_size - 1])
+    invariant every i in 0..line.size {
+      hidden[i] == if is_in_key(line, at, i) { '*' } else { line[i] }
+    }
+
     run_size = if hex_digits.has(byte) { run_size + 1 } else { 0 }
     if run_size >= key_size { hidden[at + 1 - key_size..at + 1].fill('*') }
   }
@@ -63,4 +98,19 @@ fn hide_groups(take line: List<u8>) -> List<u8> {
   }
 
   line
+}
+
+// Whether two lines are the same, except that each has its own key or secret at `start..end`.
+pub spec fn differ_only_in_key(line: [u8], other: [u8], start: Size, end: Size) -> Bool {
+  start + 16 <= end <= line.size and other.size == line.size and every at in 0..line.size {
+    if start <= at < end { is_hex(line[at]) and is_hex(other[at]) } else { line[at] == other[at] }
+  }
+}
+
+pub proof fn key_is_not_shown(line: [u8], other: [u8], start: Size, end: Size) {
+  require differ_only_in_key(line, other, start, end)
+
+  claim shown(line) == shown(other)
+
+  prove hide_runs(line) == hide_runs(other)
 }

@@ -52,6 +52,9 @@ fn parse_parameter(name: Str) -> Parameter fails BadLine {
 fn parse_number(digits: Str) -> Int fails BadLine { digits.to_int() else fail BadLine.bad_value }
 
 pub fn format_bad_line(bad_line: BadLine, line: [u8]) -> Text {
+  // Nothing that's typed can split the reply in two, or reach a terminal as a control code.
+  claim echo.is_printable(result.bytes)
+
   "{bad_line.message}; you sent: {echo.shown(line)}"
 }
 

@@ -1,8 +1,10 @@
 // Proves that the control unit gives away nothing about the secret, or about any key, except
-// whether a key unlocked the session. Nothing calls this code.
+// whether a key unlocked the session, and that a line that's shown back doesn't either. Nothing
+// calls this code.
 import ./access { Session }
+import ./echo
 import ./ecu { Ecu, Reply, Request }
-import ./protocol
+import ./protocol { BadLine }
 import ./seed_key { Key, Secret }
 
 // Gives both runs the same random bytes, whatever they are, so that their seeds can be compared.
@@ -53,4 +55,20 @@ pub fn secret_and_key_change_nothing(
     is_just_one_right = (first.reply is :key(:unlocked)) != (second.reply is :key(:unlocked))
     proof_only(is_just_one_right or identical(first, second))
   }
+}
+
+// A line that isn't understood never reaches the control unit. Wherever it holds a key or the
+// secret, any other in that place would be shown just the same.
+pub proof fn misplaced_key_changes_nothing(
+  bad_line: BadLine,
+  line: [u8],
+  other: [u8],
+  start: Size,
+  end: Size,
+) {
+  require echo.differ_only_in_key(line, other, start, end)
+
+  claim protocol.format_bad_line(bad_line, line) == protocol.format_bad_line(bad_line, other)
+
+  echo.key_is_not_shown(line, other, start, end)
 }
