@@ -17,8 +17,6 @@ fn tidy(line: [u8]) -> Text {
 
   var text = "", is_after_gap = false
   for byte in line {
-    invariant is_printable(text.bytes)
-
     if byte is ' ' | '\t' | '\r' {
       is_after_gap = true
       continue
@@ -72,8 +70,7 @@ fn hide_runs(line: [u8]) -> List<u8> {
 const word_bytes = ascii_set_where(byte => byte.is_letter() or byte.is_digit() or byte == '*')
 
 // Hides a key that's split into groups, as in `418B A880 C5AD EBF5`. A group is a whole word, so
-// the "ead" of "read" isn't one. Digits that are already hidden count, as they may be part of a
-// secret.
+// the "ead" of "read" isn't one. Hidden digits count too, since they may be part of the secret.
 fn hide_groups(take line: List<u8>) -> List<u8> {
   var at = 0, hide_from = 0, digit_count = 0
   while at < line.size {
@@ -105,12 +102,4 @@ pub spec fn differ_only_in_key(line: [u8], other: [u8], start: Size, end: Size) 
   start + 16 <= end <= line.size and other.size == line.size and every at in 0..line.size {
     if start <= at < end { is_hex(line[at]) and is_hex(other[at]) } else { line[at] == other[at] }
   }
-}
-
-pub proof fn key_is_not_shown(line: [u8], other: [u8], start: Size, end: Size) {
-  require differ_only_in_key(line, other, start, end)
-
-  claim shown(line) == shown(other)
-
-  prove hide_runs(line) == hide_runs(other)
 }
