@@ -1,7 +1,7 @@
 # Notes
 
 ## Open questions
-- **May an error reply repeat a key?** The ticket "Show the line that wasn't understood" asks for every such line back, but a slip such as `kye KEY` or `key KEY now` would then send the expected key, or the secret, against rule 1. The ticket doesn't name that rule, so it stands, and the reply hides whatever has a key's shape (rule 16). Comparing with the real key instead would let a tester try keys without limit. The price is that a number of 16 digits or more is hidden too, and that fewer than 16 digits of a key, or a key that isn't in hex, are shown like any other text. Is that the right line to draw?
+- **May an error reply repeat a key?** The ticket "Show the line that wasn't understood" asks for every such line back, but a slip such as `kye KEY` or `key KEY now` would then send the expected key, or the secret, against rule 1. The ticket doesn't name that rule, so it stands, and the reply hides whatever has a key's shape (rule 16). Comparing with the real key instead would let a tester try keys without limit. The price is that a number of 16 digits or more is hidden too, and that a key in any other shape is shown like other text, such as one that's cut short, broken up by other letters or not in hex. Is that the right line to draw?
 
 ## Rules that must always hold
 1. The expected key and the workshop secret are never sent or logged. No reply, and nothing in the log, depends on the secret or on any key, apart from whether a key was right.

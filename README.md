@@ -76,6 +76,19 @@ Each reply is one line, which begins with `ok` or `error CODE:`. Only `help` sen
 
 Any other line gets `unknown-command`. The server may say `line-too-long`, `silent`, `busy` or `shutting-down` as it closes a connection.
 
+## A line that isn't understood
+An `unknown-command`, `unknown-parameter` or `bad-value` reply ends with the line that the bench got:
+
+    > stage rev_limit 7000
+    error unknown-parameter: type help for the names; you sent: stage rev_limit 7000
+
+The line keeps its case. Spaces, tabs and carriage returns are left out at either end, and each run of them inside becomes one space. Any other byte that isn't printable ASCII becomes `?`, so a no-break space shows as `??`. If more than 60 characters are left, you get the first 60 and `...`.
+
+The bench never sends a key or the secret, even one that you typed. So where a line has 16 or more hex digits, in a row or in groups such as `418B A880 C5AD EBF5`, each is shown as `*`, whether or not they're a key:
+
+    > kye 418BA880C5ADEBF5
+    error unknown-command: type help for the commands; you sent: kye ****************
+
 ## The log
 Every *event* is logged: an unlock, a wrong key with any lockout that it starts, a power cycle, a change and an accepted `clear-faults`. A change's line has the command that made it, the new revision and the four values after it:
 
@@ -105,18 +118,20 @@ Proved, for every request that the control unit handles:
 
 Proved, of the code around the control unit:
 - Only those requests change it. Each is the one that was read from its tester's latest line, and no line is carried out twice. Each connection starts in the default session and keeps its own.
-- While a tester is served, each line that's sent is fixed text or the reply to its latest request, and what's logged is made from that reply, the tester's address and the count of refusals. Only replies move that count.
-- Each reply goes to the log's code exactly once. There, a refusal gets one line or adds one to the count, and never both. It gets a line exactly when fewer than ten have had one since the last event. An event always gets its lines, and one more with the count unless that's 0, and the count then starts again. No other reply writes a line or starts a new ten.
+- While a tester is served, each line that's sent is fixed text, an error that shows its own latest line, or the reply to its latest request, and what's logged is made from that reply, the tester's address and the count of refusals. Only replies move that count.
+- An error that shows a line is one line of printable ASCII, whatever was typed. Where the line has a key or the secret as 16 or more hex digits in a row, it's shown just as it would be with any other digits there.
+- Each reply of the control unit goes to the log's code exactly once. There, a refusal gets one line or adds one to the count, and never both. It gets a line exactly when fewer than ten have had one since the last event. An event always gets its lines, and one more with the count unless that's 0, and the count then starts again. No other reply writes a line or starts a new ten.
 - The `busy` line is written to a tester whom the listener turns away from a full bench. The listener's part, and the line's arrival, are only tested.
 
 The compiler keeps the secret and the keys sealed inside src/seed_key.stet.
 
-**Where the proofs stop.** They begin with a request that has been read, and say nothing of how long a reply takes. They trust the SipHash and hex libraries, the listener, the clock and the system's random bytes. The secrecy proof leaves out starting, stopping, the listener's own messages and the choice among fixed texts. For those, a test runs the whole server under two secrets, and compares all that it sends, prints and logs.
+**Where the proofs stop.** They begin with a line or a request that has been read, and say nothing of how long a reply takes. They trust the SipHash and hex libraries, the listener, the clock and the system's random bytes. The secrecy proof leaves out starting, stopping, the listener's own messages and the choice among fixed texts. For those, a test runs the whole server under two secrets, and compares all that it sends, prints and logs.
 
 Only tested:
 - reading commands, the options and the secret, and the calibration values' names and limits
 - that keys agree with SipHash's test vector and OpenSSL, and that seeds don't repeat
 - the wording of replies, apart from the count and the wait, and that each request gets its reply
+- that an error shows the rest of its line as described, hides a key that's split into groups, and leaves the connection open
 - what the log's lines say, apart from the number in a count, and that a count comes before its event
 - that the count is logged when a signal stops the bench, and that a flood of refusals makes a paused log drop nothing
 - opening and closing connections, and testers who act at the same time, including that their changes are logged in order
