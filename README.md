@@ -125,7 +125,7 @@ Proved, of the code around the control unit:
 
 The compiler keeps the secret and the keys sealed inside src/seed_key.stet.
 
-**Where the proofs stop.** They begin with a line or a request that has been read, and say nothing of how long a reply takes. They trust the SipHash and hex libraries, the listener, the clock and the system's random bytes. The secrecy proof leaves out starting, stopping, the listener's own messages and the choice among fixed texts. For those, a test runs the whole server under two secrets, and compares all that it sends, prints and logs.
+**Where the proofs stop.** They begin with a line or a request that has been read, and say nothing of how long a reply takes. They trust the SipHash and hex libraries, the listener, the clock and the system's random bytes. The secrecy proof leaves out starting, stopping, the listener's own messages, the choice among fixed texts, and which error a line gets. For those, a test runs the whole server under two secrets, and compares all that it sends, prints and logs.
 
 Only tested:
 - reading commands, the options and the secret, and the calibration values' names and limits
