@@ -106,32 +106,34 @@ Events have no limit, and the bench doesn't wait for its log. So a tester who cy
 
 ## What's proved, and what's tested
 Proved, for every request that the control unit handles:
-- **Sessions.** `session extended`, `session default` and `power-cycle` leave the session that they should, with no seed and no unlock. After the idle timeout or anyone's power cycle, a session's next request finds it in the default session and locked. Otherwise only a granted seed or a key attempt moves it. A refused seed or key gets a reason that's true.
-- **Unlocking.** A session unlocks exactly when it sends the right key for the latest seed, and that seed was its own and is still unused. An attempt uses the seed up, and each seed is 16 random bytes that were drawn just for it. The right key is the SipHash described above, in either case, and no other word.
-- **Writes.** `write`, `stage`, `apply`, `undo` and `clear-faults` are refused unless the session is unlocked. There, `write` stores a value in its range, one outside it changes nothing, and `clear-faults` empties the list. Each leaves the other values and fault codes alone, and nothing but these two, `apply` and `undo` changes any. `read`, `calibration` and `faults` answer with what's stored, and calibration values stay in their ranges.
-- **Revisions.** Each change adds 1, and nothing else moves the revision. The values never change without it. `apply` and `undo` are accepted exactly when the session is unlocked, they name the unit's revision, and there's something to apply or undo. Otherwise they get the first of `locked`, `conflict` and `no-draft` or `nothing-to-undo` that fits, and change nothing.
-- **Drafts.** `stage` puts a value in its range in the draft, and refuses any other. `draft` answers with just what's staged. An accepted `apply` stores all of it in one change, leaves the other values alone and empties the draft. Otherwise only `discard` or the session's end empties it, and both always do. A session that has just unlocked has nothing staged.
-- **Undoing.** Each accepted `write` or `apply` remembers the four values from just before it, and only a seventeenth pushes out the oldest. An undo restores exactly the latest of those and forgets it, and leaves the draft and the fault codes alone.
+- **Sessions.** `session extended` starts a locked extended session with no seed. `session default` and `power-cycle` put you in the default session, which is locked. After the idle timeout or anyone's power cycle, your next request finds you there too. Otherwise only getting a seed or trying a key changes your access. A refused seed or key gets a reason that's true.
+- **Unlocking.** A session unlocks exactly when it sends the right key for the latest seed, and that seed was its own and is still unused. An attempt uses the seed up, and each seed is 16 random bytes that were drawn just for it. The right key is the SipHash described above, in upper or lower case, and no other word.
+- **Writes.** `write`, `stage`, `apply`, `undo` and `clear-faults` are refused unless the session is unlocked. Once it is, `write` stores a value that's in its range and refuses any other, and `clear-faults` empties the list of faults. Neither touches any other value or fault code. Only `write`, `apply`, `undo` and `clear-faults` change what's stored. `read`, `calibration` and `faults` answer with what's stored, and calibration values stay in their ranges.
+- **Revisions.** Each change adds 1, and nothing else moves the revision. The values never change without a new revision. `apply` and `undo` are accepted exactly when the session is unlocked, they name the unit's revision, and there's something to apply or undo. Otherwise they get the first of `locked`, `conflict` and `no-draft` or `nothing-to-undo` that fits, and change nothing.
+- **Drafts.** `stage` puts a value in the draft if it's in its range, and refuses any other. `draft` answers with just what's staged. An accepted `apply` stores all of it in one change, leaves the other values alone and empties the draft. Otherwise only `discard` or the session's end empties it, and both always do. A session that has just unlocked has nothing staged.
+- **Undoing.** The unit remembers the four values from just before each accepted `write` or `apply`. It keeps 16 such sets, and a seventeenth pushes out the oldest. An undo restores exactly the latest set and forgets it, and leaves the draft and the fault codes alone.
 - **The lockout.** Every wrong key is counted, and only the right key or a power cycle resets the count. No seed is granted until the wait is over or the power is cycled, and a locked extended session then gets one. The wait starts at the third wrong key and doubles. It never decreases as the count grows, and never exceeds the ceiling.
 - **What a reply shows.** Its `failures` and `wait-ms` are the count and the wait that are enforced, with the wait rounded up to a millisecond.
-- **Secrecy.** Given the same random bytes and times, a reply and the state that it leaves are the same whatever the secret is, and whatever word follows `key`, apart from whether that key unlocks the session (src/secrecy.stet).
+- **Secrecy.** The control unit gives away nothing about the secret, or about the word that's sent with `key`, except whether that key unlocks the session. Given the same random bytes and times, it answers and acts just the same with any other secret or key (src/secrecy.stet).
 
 Proved, of the code around the control unit:
-- Only those requests change it. Each is the one that was read from its tester's latest line, and no line is carried out twice. Each connection starts in the default session and keeps its own.
-- While a tester is served, each line that's sent is fixed text, an error that shows its own latest line, or the reply to its latest request, and what's logged is made from that reply, the tester's address and the count of refusals. Only replies move that count.
-- An error that shows a line is one line of printable ASCII, whatever was typed. Where the line has a key or the secret as 16 or more hex digits in a row, it's shown just as it would be with any other digits there.
-- Each reply of the control unit goes to the log's code exactly once. There, a refusal gets one line or adds one to the count, and never both. It gets a line exactly when fewer than ten have had one since the last event. An event always gets its lines, and one more with the count unless that's 0, and the count then starts again. No other reply writes a line or starts a new ten.
-- The `busy` line is written to a tester whom the listener turns away from a full bench. The listener's part, and the line's arrival, are only tested.
+- **Connections.** Only a tester's request changes the control unit. Each request is the one that was read from that tester's latest line, and no line is carried out twice. Each connection starts in the default session and keeps its own.
+- **What's sent and logged.** While you're connected, each line that you're sent is fixed text, an error that shows your own latest line, or the reply to your latest request. What's logged for you is made from that reply, your address and the count of refusals.
+- **A line that's shown back.** The error is one line of printable ASCII, whatever was typed. If you typed a key or the secret as 16 or more hex digits in a row, what's shown doesn't depend on those digits. Nothing is proved of a key that's typed any other way, and some are sent back whole, such as `0X41 0X8B …` (REVIEWS.md).
+- **The log.** Every event is handed to the log. So are the first ten refusals after the bench starts, and after each event. Each further refusal is counted once, and the count is handed over at the next event, unless it's 0. No other reply is logged or starts a new ten.
+- **A full bench.** The `busy` line is written to a tester whom the listener turns away. The listener's part, and the line's arrival, are only tested.
 
-The compiler keeps the secret and the keys sealed inside src/seed_key.stet.
+The compiler keeps the secret, the expected key and the word in a `key KEY` request sealed inside src/seed_key.stet. The line that a tester typed isn't sealed, even if it holds a key.
 
-**Where the proofs stop.** They begin with a line or a request that has been read, and say nothing of how long a reply takes. They trust the SipHash and hex libraries, the listener, the clock and the system's random bytes. The secrecy proof leaves out starting, stopping, the listener's own messages, the choice among fixed texts, and which error a line gets. For those, a test runs the whole server under two secrets, and compares all that it sends, prints and logs.
+**Where the proofs stop.** They begin with a line or a request that has been read, and say nothing of how long a reply takes. They trust the SipHash and hex libraries, the listener, the clock and the system's random bytes. They end where a line is handed to the log, which may still drop it, as "The log" says. The secrecy proof leaves out starting, stopping, the listener's own messages, the choice among fixed texts, and which error a line gets. For those, a test runs the whole server under two secrets, and compares all that it sends, prints and logs.
 
 Only tested:
-- reading commands, the options and the secret, and the calibration values' names and limits
+- reading commands, and the calibration values' names and limits
+- that the control unit uses the options and the secret that you gave
 - that keys agree with SipHash's test vector and OpenSSL, and that seeds don't repeat
-- the wording of replies, apart from the count and the wait, and that each request gets its reply
-- that an error shows the rest of its line as described, hides a key that's split into groups, and leaves the connection open
+- that each request gets its reply
+- turning the control unit's answer into a reply's text, including the values, revisions, seeds and error codes in it. Only `failures` and `wait-ms` are proved that far
+- that an error shows the rest of its line as described, hides a key in groups such as `418B A880 C5AD EBF5`, and leaves the connection open
 - what the log's lines say, apart from the number in a count, and that a count comes before its event
 - that the count is logged when a signal stops the bench, and that a flood of refusals makes a paused log drop nothing
 - opening and closing connections, and testers who act at the same time, including that their changes are logged in order
