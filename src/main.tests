@@ -163,6 +163,47 @@ test "a key in a line that isn't understood is hidden, and keeps its attempt" wi
   })
 }
 
+// Puts `digits`, one after another, where `spelling` has a `#`.
+fn spelled(spelling: Str, digits: Str) -> Text {
+  var line = "", used = 0
+  for byte in spelling.bytes {
+    line.push(if byte == '#' { digits[used] } else { byte })
+    if byte == '#' { used += 1 }
+  }
+
+  expect used == digits.size
+  line
+}
+
+test "a key or the secret is hidden in each of the usual spellings" with scenarios {
+  key = "418BA880C5ADEBF5"
+  (spelling, digits) = each(
+    ("key 0X## 0X## 0X## 0X## 0X## 0X## 0X## 0X##", key),
+    ("key#### #### #### ####", key),
+    ("key ##h ##h ##h ##h ##h ##h ##h ##h", key),
+    (`\x##\x##\x##\x##\x##\x##\x##\x##`, "418ba880c5adebf5"),
+    (`\x## \x## \x## \x## \x## \x## \x## \x##`, "418ba880c5adebf5"),
+    ("0x########U, 0x########U", key),
+    ("[0x#, 0x##, 0x##, 0x##, 0x#, 0x##, 0x##, 0x##]", "175f92c9d46eb3"),
+    ("kye ###############", "418BA880C5ADEBF"),
+    ("secret 0X######## 0X######## 0X######## 0X########", secret_digits),
+    ("kye ################", key),
+    ("#### #### #### ####", key),
+    ("##:##:##:##:##:##:##:##", "418ba880c5adebf5"),
+  )
+  with_bench(() => {
+    reply = ask("cat", spelled(spelling, digits))
+    shown = reply.strip_prefix(unknown_command) else panic("another reply: {reply}")
+    for at, byte in spelling.bytes {
+      if byte == '#' { expect shown[at] == '*' }
+    }
+
+    for other in ["0", "9", "a", "F"] {
+      expect ask("cat", spelled(spelling, other.repeat(digits.size))) == reply
+    }
+  })
+}
+
 test "a line that's too long closes the connection" with scenarios {
   with_bench(() => {
     expect ask("ann", "read fan-start".pad_end(1_024)) == "ok fan-start 96"
