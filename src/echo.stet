@@ -97,9 +97,21 @@ fn hide_groups(take line: List<u8>) -> List<u8> {
   line
 }
 
-// Whether two lines are the same, except that each has its own key or secret at `start..end`.
+spec fn is_other_letter(byte: u8) -> Bool { byte is 'g'..='z' | 'G'..='Z' }
+
+// Whether `line[start..end]` may spell a key or the secret. It has all but two of a key's digits,
+// or more, with spaces, punctuation and lone letters anywhere among them.
+spec fn may_spell_key(line: [u8], start: Int, end: Int) -> Bool {
+  0 <= start <= end <= line.size
+    and line[start..end].count(is_hex) >= 14
+    and every at in start + 1..end {
+      not (is_other_letter(line[at - 1]) and is_other_letter(line[at]))
+    }
+}
+
+// Whether two lines are the same, except for the digits of a key or the secret at `start..end`.
 pub spec fn differ_only_in_key(line: [u8], other: [u8], start: Size, end: Size) -> Bool {
-  start + 16 <= end <= line.size and other.size == line.size and every at in 0..line.size {
-    if start <= at < end { is_hex(line[at]) and is_hex(other[at]) } else { line[at] == other[at] }
+  may_spell_key(line, start, end) and other.size == line.size and every at in 0..line.size {
+    line[at] == other[at] or (start <= at < end and is_hex(line[at]) and is_hex(other[at]))
   }
 }

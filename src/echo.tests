@@ -1,3 +1,6 @@
+import arrays
+import codec
+
 expect shown("  Stage\t fuel-trim   1.5\r") == "Stage fuel-trim 1.5"
 expect shown("a\rb \r\t c") == "a b c"
 
@@ -39,6 +42,48 @@ test "the cut doesn't show the start of a key" {
   expect shown("{start} {key}") == "{start} {stars[..15]}..."
   expect shown("{start} 418B A880 C5AD EBF5") == "{start} **** **** **** ..."
   expect shown("{start}{start} {key}") == "{"x".repeat(60)}..."
+}
+
+table Marking | prefix: Str | suffix: Str {
+  plain       | ""          | ""
+  c           | "0x"        | ""
+  upper_c     | "0X"        | ""
+  unsigned    | "0x"        | "U"
+  escaped     | `\x`        | ""
+  assembler   | ""          | "h"
+}
+
+type GroupSize = Int where 1 <= it <= 32
+type Missing = Int where 0 <= it <= 2
+
+// One of the ways to type a key that README.md lists.
+data Spelling {
+  marking: Marking,
+  group_size: GroupSize,
+  separator: List<u8>,  // without its letters and digits
+  is_upper_case: Bool,
+  missing_digits: Missing,
+}
+
+fn Spelling.of(self, bytes: [u8]) -> List<u8> {
+  all_digits = codec.hex(bytes)
+  digits = if @is_upper_case { all_digits.upper_ascii() } else { all_digits }
+  groups = digits.bytes[@missing_digits..].chunks(@group_size)
+  groups
+    .map(group => concat([@marking.prefix, group, @marking.suffix]))
+    .join(@separator.filter(byte => not byte.is_letter() and not byte.is_digit()))
+}
+
+test "no spelling in README.md shows anything of a key or the secret, wherever it's typed" (
+  spelling: Spelling,
+  secrets: [[u8; 16]; 2],
+  before: List<u8>,
+  after: List<u8>,
+) {
+  size = each(8, 16)  // A key has half as many bytes as the secret.
+  [line, other] =
+    arrays.map(secrets, secret => concat([before, spelling.of(secret[..size]), after]))
+  expect shown(line) == shown(other)
 }
 
 test "what's too short for a key is shown" {
