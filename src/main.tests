@@ -204,6 +204,19 @@ test "a key or the secret is hidden in each of the usual spellings" with scenari
   })
 }
 
+test "a line with nothing like a key is shown as typed, even with asterisks" with scenarios {
+  (line, start) = each(
+    ("stage idle-speed 900 /****************/", unknown_command),
+    ("******** 2 ********", unknown_command),
+    ("stage rev_limit 7000", unknown_parameter),
+    ("stage idel-speed 1000", unknown_parameter),
+    ("stage idle-speed 1000.5", bad_value),
+    ("write idle-speed 9o0", bad_value),
+    ("write idle-speed 900 rev-limit 7000", unknown_command),
+  )
+  with_bench(() => { expect ask("cat", line) == "{start}{line}" })
+}
+
 test "a line that's too long closes the connection" with scenarios {
   with_bench(() => {
     expect ask("ann", "read fan-start".pad_end(1_024)) == "ok fan-start 96"
