@@ -9,7 +9,12 @@ pub spec fn is_printable(text: [u8]) -> Bool {
   every byte in text { 32 <= byte <= 126 }
 }
 
-pub fn shown(line: [u8]) -> Text { tidy(hide_groups(hide_runs(line))) }
+pub fn shown(line: [u8]) -> Text {
+  // A line with too few digits for a key loses none of them, whatever else it has.
+  claim if line.count(is_hex) < 14 { result == tidy(line) }
+
+  tidy(hide_groups(hide_runs(line)))
+}
 
 // Closes up the gaps, marks the bytes that aren't printable, and cuts what's left if it's long.
 fn tidy(line: [u8]) -> Text {
