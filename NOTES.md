@@ -1,10 +1,10 @@
 # Notes
 
 ## Open questions
-- **May an error reply repeat a key?** The ticket "Show the line that wasn't understood" asks for every such line back, but a slip such as `kye KEY` or `key KEY now` would then send the expected key, or the secret, against rule 1. The ticket doesn't name that rule, so it stands, and the reply hides whatever has a key's shape (rule 16). Comparing with the real key instead would let a tester try keys without limit. The price is that a number of 16 digits or more is hidden too, and that a key in any other shape is shown like other text, such as one that's cut short, broken up by other letters or not in hex. Is that the right line to draw?
+None.
 
 ## Rules that must always hold
-1. The expected key and the workshop secret are never sent or logged. No reply, and nothing in the log, depends on the secret or on any key, apart from whether a key was right.
+1. The expected key and the workshop secret are never sent or logged. No reply, and nothing in the log, depends on the secret or on any key, apart from whether a key was right. The one limit is that a key or the secret that I type in a spelling that README.md doesn't list may be shown back to me (rule 16).
 2. Nothing is written, staged, applied or undone unless my current session is unlocked, and only the right key unlocks it.
 3. Each seed allows exactly one key attempt, and a new seed makes every earlier one invalid.
 4. From the third wrong key on, nobody gets a seed until the wait is over. Only the right key or a power cycle resets the count.
@@ -19,7 +19,7 @@
 13. Only its own session sees a draft, and no draft outlives its session.
 14. An undo restores exactly the values from before the change that it takes back, and only at the revision that its tester named. It takes back the latest `write` or `apply` that hasn't been taken back, of the 16 at most that the unit remembers.
 15. An `unknown-command`, `unknown-parameter` or `bad-value` reply is one line of printable ASCII, whatever was typed. The line that gets it changes nothing, leaves the connection open, and doesn't keep a session alive.
-16. Such a reply shows that line, with a `*` for each hex digit of what may be a key or the secret. That's 16 or more hex digits in a row, or in groups with no other word between them, as in `418B A880 C5AD EBF5`, `41:8b:…` or `0x41, 0x8b, …`. Only the line decides what's hidden, and never the real key or secret.
+16. Such a reply shows that line, with a `*` for each hex digit of what may be a key or the secret, and hides nothing else. The line is split wherever two of the letters g to z stand side by side, and a stretch with 14 or more hex digits may be a key. So a key or the secret in a spelling that README.md lists never comes back. Only the line decides what's hidden, and never the real key or secret.
 
 ## Other rules
 - All testers share one control unit, with one count of wrong keys and one valid seed. So one tester's wrong keys make everyone wait, and one tester's new seed replaces another's. Each connection has its own session.

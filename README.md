@@ -84,10 +84,18 @@ An `unknown-command`, `unknown-parameter` or `bad-value` reply ends with the lin
 
 The line keeps its case. Spaces, tabs and carriage returns are left out at either end, and each run of them inside becomes one space. Any other byte that isn't printable ASCII becomes `?`, so a no-break space shows as `??`. If more than 60 characters are left, you get the first 60 and `...`.
 
-The bench never sends a key or the secret, even one that you typed. So where a line has 16 or more hex digits, in a row or in groups such as `418B A880 C5AD EBF5`, each is shown as `*`, whether or not they're a key:
+Whatever may be a key or the secret is hidden, by one rule. **The line is split wherever two of the letters g to z, in either case, stand side by side. In each stretch that has 14 or more hex digits, all of them are shown as `*`.** Only the line decides this, and never the real key or secret. So a long number is hidden too, and so are the letters a to f near a key:
 
     > kye 418BA880C5ADEBF5
-    error unknown-command: type help for the commands; you sent: kye ****************
+    error unknown-command: type help for the commands; you sent: ky* ****************
+
+A key or the secret never comes back if it's typed in hex, in either case, in any of these ways:
+- in a row, or in groups with any spaces or punctuation between them: `418B A880 C5AD EBF5` or `41:8b:…`
+- with `0x`, `0X` or `\x` before each group, or `h` or `U` after it: `0X41 0X8B …`, `\x41\x8b…`, `41h 8Bh …` or `0x418BA880U, 0xC5ADEBF5U`
+- joined to other text: `key418B A880 C5AD EBF5`
+- with one or two digits missing, such as leading zeros: `[0x1, 0x75, 0xf9, …]`
+
+**A key that's spelled any other way may come back,** as in base64, or with a word in the middle: `418BA880 or C5ADEBF5`.
 
 ## The log
 Every *event* is logged: an unlock, a wrong key with any lockout that it starts, a power cycle, a change and an accepted `clear-faults`. A change's line has the command that made it, the new revision and the four values after it:
@@ -119,7 +127,7 @@ Proved, for every request that the control unit handles:
 Proved, of the code around the control unit:
 - **Connections.** Only a tester's request changes the control unit. Each request is the one that was read from that tester's latest line, and no line is carried out twice. Each connection starts in the default session and keeps its own.
 - **What's sent and logged.** While you're connected, each line that you're sent is fixed text, an error that shows your own latest line, or the reply to your latest request. What's logged for you is made from that reply, your address and the count of refusals.
-- **A line that's shown back.** The error is one line of printable ASCII, whatever was typed. If you typed a key or the secret as 16 or more hex digits in a row, what's shown doesn't depend on those digits. Nothing is proved of a key that's typed any other way, and some are sent back whole, such as `0X41 0X8B …` (REVIEWS.md).
+- **A line that's shown back.** The error is one line of printable ASCII, whatever was typed. It hides exactly the hex digits that the rule above names, before the line's gaps are closed up and it's cut. So if you typed a key or the secret as 14 or more hex digits, with no two of the letters g to z side by side among them, what's shown doesn't depend on those digits. A line with fewer than 14 hex digits has nothing hidden.
 - **The log.** Every event is handed to the log. So are the first ten refusals after the bench starts, and after each event. Each further refusal is counted once, and the count is handed over at the next event, unless it's 0. No other reply is logged or starts a new ten.
 - **A full bench.** The `busy` line is written to a tester whom the listener turns away. The listener's part, and the line's arrival, are only tested.
 
@@ -133,7 +141,7 @@ Only tested:
 - that keys agree with SipHash's test vector and OpenSSL, and that seeds don't repeat
 - that each request gets its reply
 - turning the control unit's answer into a reply's text, including the values, revisions, seeds and error codes in it. Only `failures` and `wait-ms` are proved that far
-- that an error shows the rest of its line as described, hides a key in groups such as `418B A880 C5AD EBF5`, and leaves the connection open
+- that an error shows the rest of its line as described and leaves the connection open, and that each listed spelling of a key meets the rule that hides it
 - what the log's lines say, apart from the number in a count, and that a count comes before its event
 - that the count is logged when a signal stops the bench, and that a flood of refusals makes a paused log drop nothing
 - opening and closing connections, and testers who act at the same time, including that their changes are logged in order

@@ -3,7 +3,9 @@
 // real key or secret, since hiding only those would tell a tester whether a guess was right.
 
 const max_shown = 60
-const key_size = 16  // in hex digits, of which the secret has twice as many
+
+// A key has 16, but a couple may be left out, as leading zeros often are.
+const min_key_digits = 14
 
 pub spec fn is_printable(text: [u8]) -> Bool {
   every byte in text { 32 <= byte <= 126 }
@@ -13,7 +15,7 @@ pub fn shown(line: [u8]) -> Text {
   // A line with too few digits for a key loses none of them, whatever else it has.
   claim if line.count(is_hex) < 14 { result == tidy(line) }
 
-  tidy(hide_groups(hide_runs(line)))
+  tidy(hide_keys(line))
 }
 
 // Closes up the gaps, marks the bytes that aren't printable, and cuts what's left if it's long.
@@ -36,82 +38,76 @@ fn tidy(line: [u8]) -> Text {
 }
 
 const hex_digits = ascii_set("0123456789abcdefABCDEF")
+const other_letters = ascii_set_where(byte => byte.is_letter() and not hex_digits.has(byte))
 
-spec fn is_hex(byte: u8) -> Bool { byte is '0'..='9' | 'a'..='f' | 'A'..='F' }
-
-// Whether the 16 bytes before `end` are all hex digits.
-spec fn has_key_before(line: [u8], end: Int) -> Bool {
-  16 <= end <= line.size and every at in end - 16..end { is_hex(line[at]) }
-}
-
-// Whether the byte at `at` is one of 16 hex digits in a row, among the line's first `size` bytes.
-spec fn is_in_key(line: [u8], size: Int, at: Int) -> Bool {
-  any end in at + 1..at + 17 { end <= size and has_key_before(line, end) }
-}
-
-// Hides each run of hex digits that's long enough to hold a key, even inside a longer word.
-fn hide_runs(line: [u8]) -> List<u8> {
+// Splits the line into stretches, and hides the hex digits of each one that has enough for a key.
+fn hide_keys(line: [u8]) -> List<u8> {
   claim result.size == line.size
   claim every at in 0..line.size {
-    result[at] == if is_in_key(line, line.size, at) { '*' } else { line[at] }
+    result[at] == if is_key_digit(line, at) { '*' } else { line[at] }
   }
 
-  var hidden = copy line, run_size = 0
-  for at, byte in line {
-    invariant hidden.size == line.size and 0 <= run_size <= at
-    invariant every i in at - run_size..at { is_hex(line[i]) }
-    invariant run_size == at or not is_hex(line[at - run_size - 1])
-    invariant every i in 0..line.size {
-      hidden[i] == if is_in_key(line, at, i) { '*' } else { line[i] }
+  var hidden = copy line, start = 0
+  while start < line.size {
+    invariant hidden.size == line.size and 0 <= start <= line.size
+    invariant start == 0 or start == line.size or is_break(line, start)
+    invariant every at in 0..line.size {
+      hidden[at] == if at < start and is_key_digit(line, at) { '*' } else { line[at] }
     }
 
-    run_size = if hex_digits.has(byte) { run_size + 1 } else { 0 }
-    if run_size >= key_size { hidden[at + 1 - key_size..at + 1].fill('*') }
+    end = stretch_end(line, start)
+    proof stretch_decides(line, start, end)
+    proof count_same(line[start..end], is_hex, byte => hex_digits.has(byte))
+    if line[start..end].count(byte => hex_digits.has(byte)) >= min_key_digits {
+      for at in start..end {
+        invariant hidden.size == line.size
+        invariant every i in 0..line.size {
+          hidden[i] == if i < at and is_key_digit(line, i) { '*' } else { line[i] }
+        }
+
+        if hex_digits.has(line[at]) { hidden[at] = '*' }
+      }
+    }
+
+    start = end
   }
 
   hidden
 }
 
-const word_bytes = ascii_set_where(byte => byte.is_letter() or byte.is_digit() or byte == '*')
+// A stretch ends between two letters that aren't hex digits. Most words have such a pair, and the
+// marks among a key's digits, such as `0x`, `\x` and `h`, don't.
+fn stretch_end(line: [u8], start: Size) -> Size {
+  claim if start < line.size { start < result <= line.size }
+  claim result == line.size or is_break(line, result)
+  claim every at in start + 1..result { not is_break(line, at) }
 
-// Hides a key that's split into groups, as in `418B A880 C5AD EBF5`. A group is a whole word, so
-// the "ead" of "read" isn't one. Hidden digits count too, since they may be part of the secret.
-fn hide_groups(take line: List<u8>) -> List<u8> {
-  var at = 0, hide_from = 0, digit_count = 0
-  while at < line.size {
-    if not word_bytes.has(line[at]) {
-      at += 1
-      continue
-    }
-
-    end = line.skip(at, word_bytes)
-    word = line[at..end]
-    digits = word.strip_prefix("0x") else word
-    is_group = digits.all(byte => hex_digits.has(byte) or byte == '*')
-    digit_count = if is_group { digit_count + digits.size } else { 0 }
-    if digit_count >= key_size {
-      for edit byte in line[hide_from..end] {
-        if hex_digits.has(byte) { byte = '*' }
-      }
-    }
-
-    if not is_group or digit_count >= key_size { hide_from = end }
-    at = end
+  for at in start + 1..line.size {
+    if other_letters.has(line[at - 1]) and other_letters.has(line[at]) { return at }
   }
 
-  line
+  line.size
 }
 
+spec fn is_hex(byte: u8) -> Bool { byte is '0'..='9' | 'a'..='f' | 'A'..='F' }
 spec fn is_other_letter(byte: u8) -> Bool { byte is 'g'..='z' | 'G'..='Z' }
+
+spec fn is_break(line: [u8], at: Int) -> Bool {
+  0 < at < line.size and is_other_letter(line[at - 1]) and is_other_letter(line[at])
+}
 
 // Whether `line[start..end]` may spell a key or the secret. It has all but two of a key's digits,
 // or more, with spaces, punctuation and lone letters anywhere among them.
 spec fn may_spell_key(line: [u8], start: Int, end: Int) -> Bool {
   0 <= start <= end <= line.size
     and line[start..end].count(is_hex) >= 14
-    and every at in start + 1..end {
-      not (is_other_letter(line[at - 1]) and is_other_letter(line[at]))
-    }
+    and every at in start + 1..end { not is_break(line, at) }
+}
+
+spec fn is_key_digit(line: [u8], at: Int) -> Bool {
+  0 <= at < line.size and is_hex(line[at]) and any start in 0..=at {
+    any end in at + 1..=line.size { may_spell_key(line, start, end) }
+  }
 }
 
 // Whether two lines are the same, except for the digits of a key or the secret at `start..end`.
@@ -119,4 +115,58 @@ pub spec fn differ_only_in_key(line: [u8], other: [u8], start: Size, end: Size) 
   may_spell_key(line, start, end) and other.size == line.size and every at in 0..line.size {
     line[at] == other[at] or (start <= at < end and is_hex(line[at]) and is_hex(other[at]))
   }
+}
+
+proof fn wider_has_as_many(line: [u8], start: Int, inner_start: Int, inner_end: Int, end: Int) {
+  require 0 <= start <= inner_start <= inner_end <= end <= line.size
+
+  claim line[inner_start..inner_end].count(is_hex) <= line[start..end].count(is_hex)
+
+  count_join(line[start..inner_start], line[inner_start..inner_end], is_hex)
+  count_join(line[start..inner_end], line[inner_end..end], is_hex)
+}
+
+// No spelling of a key crosses a break, so counting a stretch's digits finds every one.
+proof fn stretch_decides(line: [u8], start: Int, end: Int) {
+  require 0 <= start < end <= line.size
+  require start == 0 or is_break(line, start), end == line.size or is_break(line, end)
+  require every at in start + 1..end { not is_break(line, at) }
+
+  claim every at in start..end {
+    is_key_digit(line, at) == (is_hex(line[at]) and line[start..end].count(is_hex) >= 14)
+  }
+
+  prove every from: Int, to: Int {
+    if start <= from <= to <= end {
+      line[from..to].count(is_hex) <= line[start..end].count(is_hex)
+    }
+  } by {
+    if start <= from <= to <= end { wider_has_as_many(line, start, from, to, end) }
+  }
+
+  prove may_spell_key(line, start, end) == (line[start..end].count(is_hex) >= 14)
+}
+
+proof fn same_shape_same_count(line: [u8], other: [u8], start: Int, end: Int) {
+  require 0 <= start <= end <= line.size, other.size == line.size
+  require every at in 0..line.size { is_hex(line[at]) == is_hex(other[at]) }
+
+  claim line[start..end].count(is_hex) == other[start..end].count(is_hex)
+
+  if start < end { same_shape_same_count(line, other, start, end - 1) }
+}
+
+pub proof fn key_is_not_shown(line: [u8], other: [u8], start: Size, end: Size) {
+  require differ_only_in_key(line, other, start, end)
+
+  claim hide_keys(line) == hide_keys(other)
+
+  prove every from: Int, to: Int {
+    may_spell_key(line, from, to) == may_spell_key(other, from, to)
+  } by {
+    if 0 <= from <= to <= line.size { same_shape_same_count(line, other, from, to) }
+  }
+
+  prove every at in 0..line.size { is_key_digit(line, at) == is_key_digit(other, at) }
+  prove every at in start..end { is_key_digit(line, at) == is_hex(line[at]) }
 }

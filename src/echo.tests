@@ -23,17 +23,26 @@ test "a line is cut to 60 characters after its gaps are closed up" {
 const key = "418BA880c5adebf5"
 const stars = "****************"
 
-test "16 hex digits in a row are hidden, and the rest of the line is shown" {
-  (before, after) = each(("", ""), ("kye ", ""), ("read ", " now"), ("key", ""), ("x", "z!"))
-  expect shown("{before}{key}{after}") == "{before}{stars}{after}"
-  expect shown("{before}{key}{key}{after}") == "{before}{stars}{stars}{after}"
+test "a key is hidden with the letters a to f near it, and the rest of the line is shown" {
+  (before, shown_before, after) = each(
+    ("", "", ""),
+    ("kye ", "ky* ", ""),
+    ("read ", "r*** ", " now"),
+    ("key", "k*y", ""),
+    ("x", "x", "z!"),
+    ("fan-start ", "fan-start ", " write 900"),
+  )
+  expect shown("{before}{key}{after}") == "{shown_before}{stars}{after}"
+  expect shown("{before}{key}{key}{after}") == "{shown_before}{stars}{stars}{after}"
 }
 
 test "a key or a secret that's split into groups is hidden" {
-  expect shown("key 418B A880\t C5AD EBF5 now") == "key **** **** **** **** now"
+  expect shown("key 418B A880\t C5AD EBF5 now") == "k*y **** **** **** **** now"
   expect shown("41:8b:a8:80:c5:ad:eb:f5") == "**:**:**:**:**:**:**:**"
-  expect shown("key 0x418BA880, 0xC5ADEBF5") == "key *x********, *x********"
-  expect shown("read 4€18BA880C5ADEBF5") == "read *???***************"
+  expect shown("key 0x418BA880, 0xC5ADEBF5") == "k*y *x********, *x********"
+  expect shown("read 4€18BA880C5ADEBF5") == "r*** *???***************"
+  expect shown(`["41", "8b", "a8", "80", "c5", "ad", "eb", "f5"]`)
+    == `["**", "**", "**", "**", "**", "**", "**", "**"]`
   expect shown("{key}0123 456789abcdef") == "{stars}**** ************"
 }
 
@@ -86,47 +95,53 @@ test "no spelling in README.md shows anything of a key or the secret, wherever i
   expect shown(line) == shown(other)
 }
 
+test "14 hex digits are enough to be hidden, with lone letters among them" {
+  (line, expected) = each(
+    ("read 418BA880C5ADEBF", "r*** ***************"),
+    ("write idle-speed 1234567890123.45", "write idle-sp*** *************.**"),
+    ("key 418B A880 C5AD EBF", "k*y **** **** **** ***"),
+    ("418BA880xC5ADEBF5", "********x********"),
+    ("0x418BA880C5ADEBF", "*x***************"),
+    ("1:75:f9:2c:9:d4:6e:b3", "*:**:**:**:*:**:**:**"),
+  )
+  expect shown(line) == expected
+}
+
 test "what's too short for a key is shown" {
   line = each(
-    "read 418BA880C5ADEBF",
-    "write idle-speed 1234567890123.45",
-    "key 418B A880 C5AD EBF",
+    "418BA880C5ADE",
     "418BA880 or C5ADEBF5",
-    "418BA880xC5ADEBF5",
-    "0x418BA880C5ADEBF",
+    "write idle-speed 1000.000000",
+    "stage idle-speed 1000 rev-limit 7000 fan-start 100",
   )
   expect shown(line) == line
 }
 
 // Rule 16 of NOTES.md, worked out slowly.
 fn plainly_hidden(line: [u8]) -> List<u8> {
-  var in_runs = copy line
-  for at in 0..=line.size - 16 {
-    if line[at..at + 16].all(is_hex) { in_runs[at..at + 16].fill('*') }
-  }
-
-  // Each piece is a word, or what stands between two words.
-  pieces = in_runs.chunks_by(is_in_word)
-  var hidden = List<u8>()
-  for row in pieces.chunks_by(piece => digits_in(piece) is not none) {
-    is_key = row.sum(piece => digits_in(piece) else 0) >= 16
-    for byte in concat(row) {
-      hidden.push(if is_key and is_hex(byte) { '*' } else { byte })
+  // Each byte's stretch is numbered by the pairs of letters up to it.
+  var stretches = List<Int>(), pairs = 0
+  for at in 0..line.size {
+    if at > 0 and line[at - 1..=at].all(byte => byte.is_letter() and not is_hex(byte)) {
+      pairs += 1
     }
+
+    stretches.push(pairs)
   }
 
-  hidden
+  var digit_counts = List.filled(pairs + 1, 0)
+  for at, byte in line {
+    if is_hex(byte) { digit_counts[stretches[at]] += 1 }
+  }
+
+  List.filled_by(line.size, at => if is_hex(line[at]) and digit_counts[stretches[at]] >= 14 {
+    '*'
+  } else {
+    line[at]
+  })
 }
 
 fn is_hex(byte: u8) -> Bool { byte.to_digit(16) is not none }
-fn is_in_word(byte: u8) -> Bool { byte.to_digit(36) is not none or byte == '*' }
-
-// This is none for a word that isn't a group of hex digits.
-fn digits_in(piece: [u8]) -> Int? {
-  if not is_in_word(piece[0]) { return 0 }
-  digits = if piece.starts_with("0x") { piece[2..] } else { piece }
-  if digits.all(byte => is_hex(byte) or byte == '*') { digits.size } else { none }
-}
 
 // The ticket's three steps, one after another.
 fn plainly_shown(line: [u8]) -> Text {
@@ -137,7 +152,7 @@ fn plainly_shown(line: [u8]) -> Text {
 }
 
 type Nibble = Int where 0 <= it <= 15
-type Stroke = space | tab | carriage_return | digit(Nibble) | hex_prefix | byte(u8)
+type Stroke = space | tab | carriage_return | digit(Nibble) | hex_prefix | asterisk | byte(u8)
 type Repeats = Int where 1 <= it <= 20
 
 test "any line is shown as the three steps say, with its keys hidden" (
@@ -151,6 +166,7 @@ test "any line is shown as the three steps say, with its keys hidden" (
       :carriage_return => line.grow_by(repeats, '\r')
       :digit(nibble) => line.extend(nibble.hex(1).repeat(repeats))
       :hex_prefix => line.extend("0x")
+      :asterisk => line.grow_by(repeats, '*')
       :byte(byte) => line.grow_by(repeats, byte)
     }
   }

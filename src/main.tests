@@ -154,11 +154,11 @@ test "a key in a line that isn't understood is hidden, and keeps its attempt" wi
     start_extended("ann")
     key = next_key("ann")
     stars = "*".repeat(16)
-    expect ask("ann", "kye {key}") == "{unknown_command}kye {stars}"
-    expect ask("ann", "key\u{a0}{key.upper_ascii()}") == "{unknown_command}key??{stars}"
-    expect ask("ann", "key {key[..8]} {key[8..]}") == "{unknown_command}key ******** ********"
-    expect ask("ann", "read {secret_digits}") == "{unknown_parameter}read {stars}{stars}"
-    expect ask("ann", "undo x{key}") == "{bad_value}undo x{stars}"
+    expect ask("ann", "kye {key}") == "{unknown_command}ky* {stars}"
+    expect ask("ann", "key\u{a0}{key.upper_ascii()}") == "{unknown_command}k*y??{stars}"
+    expect ask("ann", "key {key[..8]} {key[8..]}") == "{unknown_command}k*y ******** ********"
+    expect ask("ann", "read {secret_digits}") == "{unknown_parameter}r*** {stars}{stars}"
+    expect ask("ann", "undo x{key}") == "{bad_value}un*o x{stars}"
     expect ask("ann", "key {key}") == "ok unlocked"
   })
 }

@@ -69,4 +69,6 @@ pub proof fn misplaced_key_changes_nothing(
   require echo.differ_only_in_key(line, other, start, end)
 
   claim protocol.format_bad_line(bad_line, line) == protocol.format_bad_line(bad_line, other)
+
+  echo.key_is_not_shown(line, other, start, end)
 }

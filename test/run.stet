@@ -83,7 +83,8 @@ fn greeted_tester(socket: net.Conn) -> Connection {
   tester
 }
 
-// Sends the longest lines allowed: one with every byte but a line feed, and one of hex digits.
+// Sends the longest lines allowed: one with every byte but a line feed, and one of hex digits. In
+// the first, only punctuation parts 0 to 9 from A to F, so they have a key's shape.
 fn check_slips_are_shown(edit tester: Connection) {
   odd_bytes = List.filled_by(256, byte => u8(byte)).filter(byte => byte != '\n')
   script = concat([odd_bytes.repeat(4), "junk\n", "a ".repeat(512), "\n"])
@@ -92,7 +93,7 @@ fn check_slips_are_shown(edit tester: Connection) {
     tester.send(script)
     expect_line(
       edit tester,
-      start + `????????? ?? ?????????????????? !"#$%&'()*+,-./0123456789:;<...`,
+      start + `????????? ?? ?????????????????? !"#$%&'()*+,-./**********:;<...`,
     )
     expect_line(edit tester, "{start}{"* ".repeat(30)}...")
   }
