@@ -17,6 +17,7 @@ data ModelSession {
   is_unlocked: Bool = false,
   idle_seconds: Int = 0,
   draft: Map<Parameter, Int> = Map(),
+  slips: Int = 0,
 }
 
 // Every calibration that hasn't been taken back, with the live one last. None is forgotten, but
@@ -233,7 +234,11 @@ fn Model.tune(edit self, tester: Tester, tuning: Tuning) -> Text {
       "ok calibration revision={@memory.revision} {values}"
     }
     :draft | :discard => {
-      if tuning is :discard { session.draft.clear() }
+      if tuning is :discard {
+        session.draft.clear()
+        session.slips = 0
+      }
+
       var listed = ""
       for parameter in Parameter.all {
         if session.draft.get(parameter) is some(value) { listed.add(" {parameter.label}={value}") }
@@ -243,7 +248,10 @@ fn Model.tune(edit self, tester: Tester, tuning: Tuning) -> Text {
     }
     _ if not session.is_unlocked => "error locked"
     :write(parameter, value) | :stage(parameter, value)
-      if value < parameter.low or value > parameter.high => "error out-of-range"
+        if value < parameter.low or value > parameter.high => {
+      if tuning is :stage(_, _) { session.slips += 1 }
+      "error out-of-range"
+    }
     :write(parameter, value) => {
       @memory.store(Map.of_pairs([(parameter, value)]))
       "ok {parameter.label} {value}"
@@ -255,6 +263,10 @@ fn Model.tune(edit self, tester: Tester, tuning: Tuning) -> Text {
     :apply(revision) | :undo(revision) if revision != @memory.revision =>
       "error conflict: revision={@memory.revision}"
     :apply(_) if session.draft.is_empty() => "error no-draft"
+    :apply(_) if session.slips > 0 => {
+      session.slips = 0
+      "error partial-draft"
+    }
     :apply(_) => {
       @memory.store(replace(edit session.draft, Map()))
       "ok applied revision={@memory.revision}"
@@ -281,7 +293,7 @@ fn compare_tuning(edit rig: Rig, edit model: Model, tester: Tester, first: Tunin
 // A value is drawn as a distance from its lowest, which may take it just outside a narrow range. A
 // revision is drawn as a distance from the unit's. Runs of changes and undos reach past sixteen.
 type Offset = Int where -1 <= it <= 51
-type Slip = Int where -1 <= it <= 1
+type Drift = Int where -1 <= it <= 1
 type Times = Int where 1 <= it <= 20
 
 type TuningStep =
@@ -289,8 +301,8 @@ type TuningStep =
   | write(Parameter, Offset)
   | stage(Parameter, Offset)
   | discard
-  | apply(Slip)
-  | undo(Slip)
+  | apply(Drift)
+  | undo(Drift)
   | changes(Times)
   | undos(Times)
 
@@ -300,8 +312,8 @@ fn TuningStep.tunings(self, revision: Int) -> List<Tuning> {
     :write(parameter, offset) => [:write(parameter, parameter.low + offset)]
     :stage(parameter, offset) => [:stage(parameter, parameter.low + offset)]
     :discard => [:discard]
-    :apply(slip) => [:apply(revision + slip)]
-    :undo(slip) => [:undo(revision + slip)]
+    :apply(drift) => [:apply(revision + drift)]
+    :undo(drift) => [:undo(revision + drift)]
     :changes(times) => List.filled_by(times, i => Tuning.write(:rev_limit, 4_000 + revision + i))
     :undos(times) => List.filled_by(times, i => Tuning.undo(revision + i))
   }

@@ -1139,6 +1139,91 @@ test "whatever testers do, the log has each event, ten refusals and a count" (st
   })
 }
 
+table Mistake       | line: Str {
+  unknown_command   | "stgae fuel-trim 5"
+  unknown_parameter | "read boost"
+  bad_value         | "write fuel-trim x"
+  out_of_range      | "stage fuel-trim 26"
+}
+
+type ScriptStep = say(Remark) | mistype(Mistake) | stage_and_apply | unlock | end(Ending)
+type ScriptSteps = List<(Tester, ScriptStep)> where it.size <= 24
+
+// Who is owed a warning, worked out from the testers' side of the conversation alone.
+type Warnings { unlocked: Set<Tester> = Set(), owed: Set<Tester> = Set() }
+
+fn Warnings.end_sessions(edit self, testers: [Tester]) {
+  for tester in testers {
+    @unlocked.swap_remove(tester)
+    @owed.swap_remove(tester)
+  }
+}
+
+fn Warnings.say(edit self, tester: Tester, line: Str) -> Text {
+  reply = ask(tester.name, line)
+  code = reply.cut(':').0
+  is_slip = code is "error unknown-command" | "error unknown-parameter" | "error bad-value"
+    or (code == "error out-of-range" and line.starts_with("stage "))
+  if is_slip and @unlocked.has(tester) { @owed.add(tester) }
+  if reply.starts_with("ok applied ") { expect not @owed.has(tester) }
+  if reply == partial_draft { expect @owed.has(tester) }
+  if reply == partial_draft or line == "discard" { @owed.swap_remove(tester) }
+  if reply == "ok unlocked" { @unlocked.add(tester) }
+  if reply.starts_with("ok session ") { @end_sessions([tester]) }
+  if reply == "ok power cycled" { @end_sessions(Tester.all) }
+  reply
+}
+
+fn Warnings.take_step(edit self, tester: Tester, step: ScriptStep) {
+  match step {
+    :say(remark) => _ = @say(tester, remark.line)
+    :mistype(mistake) => _ = @say(tester, mistake.line)
+    :stage_and_apply => {
+      (before, _) = ask("reader", "calibration").cut_text(" idle-speed")
+      _ = @say(tester, "stage fan-start 100")
+      reply = @say(tester, "apply {before.trim_prefix("ok calibration revision=")}")
+      expect (reply == partial_draft or reply.starts_with("ok applied ")) == @unlocked.has(tester)
+    }
+    :unlock => {
+      if ask(tester.name, "status").contains("=default") { _ = @say(tester, "session extended") }
+      if @say(tester, "seed").strip_prefix("ok seed ") is some(seed) {
+        expect @say(tester, "key {key_for(seed)}") == "ok unlocked"
+      }
+    }
+    :end(ending) => {
+      _ = @say(tester, "ping")
+      end_session(tester.name, ending)
+      is_for_all = ending is :idle | :own_power_cycle | :other_power_cycle
+      if is_for_all { @end_sessions(Tester.all) } else { @end_sessions([tester]) }
+    }
+  }
+}
+
+// Each tester begins unlocked, and at the end unlocks again if it has to, and applies twice.
+fn expect_a_warning_for_each_slip(steps: [(Tester, ScriptStep)]) {
+  with_bench(() => {
+    var warnings = Warnings {}
+    for tester in Tester.all { warnings.take_step(tester, :unlock) }
+    for (tester, step) in steps { warnings.take_step(tester, step) }
+    for tester in Tester.all {
+      for step in [ScriptStep.unlock, :stage_and_apply, :stage_and_apply] {
+        warnings.take_step(tester, step)
+      }
+    }
+  })
+}
+
+test "whatever testers do, an apply is held up just when a warning is owed" (steps: ScriptSteps)
+    with scenarios {
+  expect_a_warning_for_each_slip(steps)
+}
+
+test "only a warning, discard or the session's end forgets a slip" with scenarios {
+  steps = Remark.all.map(remark => ScriptStep.say(remark))
+    + Ending.all.map(ending => ScriptStep.end(ending))
+  expect_a_warning_for_each_slip([(:ann, :mistype(each(Mistake.all))), (:ann, each(steps))])
+}
+
 test "no key and no secret is sent or logged, wherever a tester types it" with scenarios {
   with_bench(() => {
     since = checkpoint()
