@@ -10,7 +10,7 @@ None.
 4. From the third wrong key on, nobody gets a seed until the wait is over. Only the right key or a power cycle resets the count.
 5. The wait doubles with each further wrong key. It never shrinks as the count grows, and never exceeds the ceiling.
 6. A session that stays idle too long falls back to the default session and locks again.
-7. An accepted `write`, `apply` or `clear-faults` changes just the values or the fault codes that it names. A refused `write`, `stage`, `apply`, `undo` or `clear-faults` changes nothing, and keeps the draft.
+7. An accepted `write`, `apply` or `clear-faults` changes just the values or the fault codes that it names. A refused `write`, `stage`, `apply`, `undo` or `clear-faults` changes nothing, and keeps the draft, apart from remembering and forgetting slips (rule 17).
 8. The count and the wait that a reply shows are those that are enforced. The wait is rounded up to a whole millisecond.
 9. Between one event and the next, refusals add at most eleven lines to the log. An *event* is an unlock, a wrong key with any lockout that it starts, a power cycle, a change (rule 11) or an accepted `clear-faults`. A *refusal* is a refused key, or a seed that's refused in a lockout.
 10. Every refusal is accounted for exactly once, by its own line or in a count, unless the bench is killed outright or its log drops lines.
@@ -18,8 +18,9 @@ None.
 12. A draft goes in whole or not at all, and only at the revision that its tester named. Nobody ever sees part of one applied.
 13. Only its own session sees a draft, and no draft outlives its session.
 14. An undo restores exactly the values from before the change that it takes back, and only at the revision that its tester named. It takes back the latest `write` or `apply` that hasn't been taken back, of the 16 at most that the unit remembers.
-15. An `unknown-command`, `unknown-parameter` or `bad-value` reply is one line of printable ASCII, whatever was typed. The line that gets it changes nothing, leaves the connection open, and doesn't keep a session alive.
+15. An `unknown-command`, `unknown-parameter` or `bad-value` reply is one line of printable ASCII, whatever was typed. The line that gets it changes nothing, apart from being a slip (rule 17), leaves the connection open, and doesn't keep a session alive.
 16. Such a reply shows that line, with a `*` for each hex digit of what may be a key or the secret, and hides nothing else. The line is split wherever two of the letters g to z stand side by side, and a stretch with 14 or more hex digits may be a key. So a key or the secret in a spelling that README.md lists never comes back. Only the line decides what's hidden, and never the real key or secret.
+17. After a slip, my session applies nothing until I've been warned or have sent `discard`. A *slip* is a line that gets `unknown-command`, `unknown-parameter` or `bad-value`, or a `stage` that gets `out-of-range`, while its session is unlocked. The warning is `partial-draft`, for the next `apply` that would otherwise be accepted. Only that, `discard` and the session's end forget slips.
 
 ## Other rules
 - All testers share one control unit, with one count of wrong keys and one valid seed. So one tester's wrong keys make everyone wait, and one tester's new seed replaces another's. Each connection has its own session.

@@ -50,6 +50,20 @@ A *change* is an accepted `write`, `apply` or `undo`, and each adds 1 to the uni
 
 Nobody else sees your draft, and it ends with your session. `undo` takes back a `write` or an `apply` whoever made it, and another `undo` goes further back. The unit remembers the latest 16 that can be undone. They and the revision survive a power cycle, but not a restart.
 
+### After a slip
+A piped script doesn't wait for its errors, so one refused line could leave part of a calibration to be applied. A *slip* is a line that gets `unknown-command`, `unknown-parameter` or `bad-value`, or a `stage` that gets `out-of-range`, while your session is unlocked. After one or more, your next `apply` that would otherwise be accepted is refused:
+
+    > stage idle-speed 1000
+    ok staged idle-speed 1000
+    > stage fan-start 200
+    error out-of-range: fan-start is 85 to 115 degrees Celsius
+    > apply 3
+    error partial-draft: a line was refused, so check the draft and apply again
+
+This comes after all of `apply`'s other errors. It stores nothing, keeps the draft and isn't logged. The slips are then forgotten, so a second `apply` goes ahead, even if it's just the script's next one. `discard` and the session's end forget them too, and nothing else does. `write`, `undo` and other sessions aren't affected.
+
+Apart from remembering and forgetting slips, a refused `write`, `stage`, `apply` or `undo` changes nothing, and nor does a line that isn't understood. Such a line doesn't keep a session alive.
+
 ## Commands
 Each reply is one line, which begins with `ok` or `error CODE:`. Only `help` sends other lines first, and they begin with `#`.
 
@@ -66,7 +80,7 @@ Each reply is one line, which begins with `ok` or `error CODE:`. Only `help` sen
 | `stage NAME VALUE` | Puts a value in this session's draft, replacing any earlier one for that name | `unknown-parameter`, `bad-value`, `locked`, `out-of-range` |
 | `draft` | Lists the staged values | |
 | `discard` | Empties the draft | |
-| `apply REVISION` | Stores all the staged values as one change, and empties the draft | `bad-value`, `locked`, `conflict`, `no-draft` |
+| `apply REVISION` | Stores all the staged values as one change, and empties the draft | `bad-value`, `locked`, `conflict`, `no-draft`, `partial-draft` |
 | `undo REVISION` | Takes back the latest `write` or `apply` that hasn't been taken back | `bad-value`, `locked`, `conflict`, `nothing-to-undo` |
 | `faults` | Lists the stored fault codes | |
 | `clear-faults` | Clears them | `locked` |
@@ -117,8 +131,9 @@ Proved, for every request that the control unit handles:
 - **Sessions.** `session extended` starts a locked extended session with no seed. `session default` and `power-cycle` put you in the default session, which is locked. After the idle timeout or anyone's power cycle, your next request finds you there too. Otherwise only getting a seed or trying a key changes your access. A refused seed or key gets a reason that's true.
 - **Unlocking.** A session unlocks exactly when it sends the right key for the latest seed, and that seed was its own and is still unused. An attempt uses the seed up, and each seed is 16 random bytes that were drawn just for it. The right key is the SipHash described above, in upper or lower case, and no other word.
 - **Writes.** `write`, `stage`, `apply`, `undo` and `clear-faults` are refused unless the session is unlocked. Once it is, `write` stores a value that's in its range and refuses any other, and `clear-faults` empties the list of faults. Neither touches any other value or fault code. Only `write`, `apply`, `undo` and `clear-faults` change what's stored. `read`, `calibration` and `faults` answer with what's stored, and calibration values stay in their ranges.
-- **Revisions.** Each change adds 1, and nothing else moves the revision. The values never change without a new revision. `apply` and `undo` are accepted exactly when the session is unlocked, they name the unit's revision, and there's something to apply or undo. Otherwise they get the first of `locked`, `conflict` and `no-draft` or `nothing-to-undo` that fits, and change nothing.
+- **Revisions.** Each change adds 1, and nothing else moves the revision. The values never change without a new revision. `apply` and `undo` are accepted exactly when the session is unlocked, they name the unit's revision, there's something to apply or undo, and for `apply` no slip is remembered. Otherwise they get the first of `locked`, `conflict`, `no-draft` or `nothing-to-undo`, and `partial-draft` that fits, and change no stored or staged value.
 - **Drafts.** `stage` puts a value in the draft if it's in its range, and refuses any other. `draft` answers with just what's staged. An accepted `apply` stores all of it in one change, leaves the other values alone and empties the draft. Otherwise only `discard` or the session's end empties it, and both always do. A session that has just unlocked has nothing staged.
+- **Slips.** An unlocked session remembers each line that isn't understood, and each `stage` that's out of range, and nothing else counts as a slip. No `apply` is accepted while one is remembered. Only `partial-draft`, `discard` and the session's end forget slips, and they always do. A line that isn't understood changes nothing else in the session, so it doesn't keep it alive.
 - **Undoing.** The unit remembers the four values from just before each accepted `write` or `apply`. It keeps 16 such sets, and a seventeenth pushes out the oldest. An undo restores exactly the latest set and forgets it, and leaves the draft and the fault codes alone.
 - **The lockout.** Every wrong key is counted, and only the right key or a power cycle resets the count. No seed is granted until the wait is over or the power is cycled, and a locked extended session then gets one. The wait starts at the third wrong key and doubles. It never decreases as the count grows, and never exceeds the ceiling.
 - **What a reply shows.** Its `failures` and `wait-ms` are the count and the wait that are enforced, with the wait rounded up to a millisecond.

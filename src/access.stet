@@ -14,8 +14,8 @@ pub type Session {
   pub readonly power_cycles: Int = 0,  // the gate's count at the last request
   pub readonly draft: Draft = Draft.new(),
 }
-  // Only an unlocked session holds staged values, so none is left for the next one to find.
-  claim @stage is :unlocked or @draft.is_empty()
+  // Only an unlocked session holds staged values or a slip, so the next one finds neither.
+  claim @stage is :unlocked or (@draft.is_empty() and not @draft.has_slip)
 
 pub fn Session.new() -> Session {
   claim result.stage is :default
@@ -41,6 +41,22 @@ pub fn Session.stage_value(edit self, parameter: Parameter, value: Int) -> Stage
 }
 
 pub fn Session.discard_draft(edit self) { @draft = Draft.new() }
+
+// Notes a line that wasn't understood, without keeping the session alive. If the session has
+// already lapsed, the slip goes with its draft at the next `Gate.resume`.
+pub fn Session.note_slip(edit self) {
+  if @stage is :unlocked { @draft.has_slip = true }
+}
+
+// Whether this is `earlier` with nothing changed, except that a bad line has left a slip in it if
+// it's unlocked.
+pub spec fn Session.follows(self, earlier: Session, had_bad_line: Bool) -> Bool {
+  identical(self, Session { ..earlier, draft: @draft })
+    and (every parameter: Parameter { @draft.value(parameter) == earlier.draft.value(parameter) })
+    and @draft.has_slip == (earlier.draft.has_slip or (had_bad_line and @stage is :unlocked))
+}
+
+pub fn Session.forget_slips(edit self) { @draft.has_slip = false }
 
 pub type Refusal = not_extended | already_unlocked | no_seed
 

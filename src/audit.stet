@@ -61,7 +61,7 @@ pub fn log_reply(address: addr.Addr?, reply: Reply) uses Log, Refusals {
     }
     :seed(:granted(_) | :refused(_)) | :pong | :status(_) | :session_started(_) => {}
     :value(_, _) | :calibration(_) | :faults(_) | :stage(_) | :draft(_) | :locked => {}
-    :write(:out_of_range(_) | :conflict(_) | :no_draft | :nothing_to_undo) => {}
+    :write(:out_of_range(_) | :conflict(_) | :no_draft | :partial_draft | :nothing_to_undo) => {}
   }
 }
 

@@ -38,13 +38,17 @@ pub fn Calibration.set(edit self, parameter: Parameter, value: Int) {
 }
 
 // The values that one session has staged, in the table's order.
-pub type Draft { values: [Int?; parameter_count] = [none; parameter_count] }
+pub type Draft {
+  values: [Int?; parameter_count] = [none; parameter_count],
+  // Whether a line that may have been meant for the draft was refused, with no warning since.
+  pub has_slip: Bool = false,
+}
   claim every parameter: Parameter {
     if @values[Int(parameter)] is some(value) { parameter.low <= value <= parameter.high }
   }
 
 pub fn Draft.new() -> Draft {
-  claim result.is_empty()
+  claim result.is_empty() and not result.has_slip
 
   Draft {}
 }
@@ -60,7 +64,11 @@ pub fn Draft.is_empty(self) -> Bool {
 pub type StageAnswer = staged(Parameter, Int) | out_of_range(Parameter)
 
 pub fn Draft.stage(edit self, parameter: Parameter, value: Int) -> StageAnswer {
-  if not parameter.allows(value) { return :out_of_range(parameter) }
+  if not parameter.allows(value) {
+    @has_slip = true
+    return :out_of_range(parameter)
+  }
+
   @values[Int(parameter)] = value
   :staged(parameter, value)
 }

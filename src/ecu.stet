@@ -155,7 +155,9 @@ pub fn Ecu.handle(
   claim if request is :write(:apply(_)) {
     (every parameter: Parameter {
       if draft.value(parameter) is some(value) { @memory.value(parameter) == value }
-    }) or (session.draft == draft and identical(@memory, old @memory))
+    })
+      or (identical(@memory, old @memory)
+        and every parameter: Parameter { session.draft.value(parameter) == draft.value(parameter) })
   }
 
   // An unlocked session stages a value that's in its range, and no other.
@@ -178,6 +180,17 @@ pub fn Ecu.handle(
   }
 
   claim if request is :draft | :discard { result == :draft(session.draft) }
+
+  // A `stage` that's out of range is a slip. Only a warning, `discard` or the session's end forgets
+  // one.
+  claim session.draft.has_slip == match request {
+    :start_session(_) | :power_cycle | :discard => false
+    :stage(_, _) if result is :stage(:out_of_range(_)) => true
+    else => draft.has_slip and result is not :write(:partial_draft)
+  }
+
+  // Nobody's draft goes live with a refused line that they haven't been warned of.
+  claim if result is :write(:applied(_)) { not draft.has_slip }
 
   // No draft outlives its session, and nobody unlocks to find values that are already staged.
   claim if has_lapsed or result is :key(:unlocked) { session.draft.is_empty() }
@@ -263,6 +276,7 @@ pub fn Ecu.handle(
     :write(write) => {
       answer = @memory.carry_out(write, session.draft)
       if answer is :applied(_) { session.discard_draft() }
+      if answer is :partial_draft { session.forget_slips() }
       :write(answer)
     }
     :stage(parameter, value) => :stage(session.stage_value(parameter, value))

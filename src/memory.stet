@@ -50,6 +50,7 @@ pub type WriteAnswer =
   | out_of_range(Parameter)
   | conflict(revision: Size)
   | no_draft
+  | partial_draft
   | nothing_to_undo
 
 // Whether `after` is one revision on from `before`, and remembers it for an undo.
@@ -82,6 +83,7 @@ pub spec fn is_carried_out(
     :apply(revision) | :undo(revision) if revision != before.revision =>
       answer == :conflict(before.revision) and identical(after, before)
     :apply(_) if draft.is_empty() => answer is :no_draft and identical(after, before)
+    :apply(_) if draft.has_slip => answer is :partial_draft and identical(after, before)
     :apply(_) => {
       has_values = every parameter: Parameter {
         after.value(parameter) == (draft.value(parameter) else before.value(parameter))
@@ -111,6 +113,7 @@ pub fn Memory.carry_out(edit self, write: Write, draft: Draft) -> WriteAnswer {
     :apply(revision) | :undo(revision) if revision != @revision => :conflict(@revision)
     :apply(_) => {
       if draft.is_empty() { return :no_draft }
+      if draft.has_slip { return :partial_draft }
       @begin_undoable_change()
       @calibration.set_all(draft)
       :applied(@snapshot())

@@ -83,6 +83,8 @@ pub fn format(reply: Reply) -> Text {
     :write(:undone(snapshot)) => "ok undone revision={snapshot.revision}"
     :write(:conflict(revision)) => "error conflict: revision={revision}"
     :write(:no_draft) => "error no-draft: stage a value first"
+    :write(:partial_draft) =>
+      "error partial-draft: a line was refused, so check the draft and apply again"
     :write(:nothing_to_undo) => "error nothing-to-undo: the unit remembers no earlier calibration"
     :stage(:staged(parameter, value)) => "ok staged {parameter.label} {value}"
     :draft(draft) => format_draft(draft)

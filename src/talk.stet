@@ -66,10 +66,11 @@ pub fn serve_tester(edit connection: listener.Connection, secret: Secret) {
     after ask_ecu returned _ { listener.Connection.read_line returned _ }
   }
 
-  // A connection starts in the default session, and each request gets it as the last one left it.
+  // A connection starts in the default session, and each request gets it as the last one left it,
+  // but for a slip if it's unlocked and a line since then wasn't understood.
   claim before ask_ecu(given) {
     (ask_ecu never called and given.stage is :default)
-      or (last ask_ecu(left) returned _ and identical(given, left))
+      or (last ask_ecu(left) returned _ and given.follows(left, has_bad_line_since_request()))
   }
 
   address = connection.address()
@@ -81,6 +82,7 @@ pub fn serve_tester(edit connection: listener.Connection, secret: Secret) {
 
     // A typing slip doesn't close the connection. The listener turns web browsers away itself.
     command = protocol.parse(line) catch bad_line {
+      session.note_slip()
       send_line(edit connection, protocol.format_bad_line(bad_line, line))
       continue
     }
@@ -96,6 +98,11 @@ pub fn serve_tester(edit connection: listener.Connection, secret: Secret) {
       }
     }
   }
+}
+
+// Whether a line has failed to parse since the latest request.
+spec fn has_bad_line_since_request() -> Bool {
+  after ask_ecu returned _ { protocol.parse failed }
 }
 
 fn ask_ecu(edit session: Session, request: Request, secret: Secret) -> Reply {
