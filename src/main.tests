@@ -2,8 +2,10 @@
 import clock { FakeRandom }
 import codec
 import fake_net
+import net
 import siphash
 import tasks
+import server/listener
 import server/scenarios { checkpoint, close, run_command, send_sigterm, wait, write_bytes }
 
 const greeting = "ok bench ECU ready, type help for the commands\n"
@@ -777,6 +779,52 @@ test "a line that a dropped connection cuts short isn't carried out" with scenar
     close("ann")
     wait(1s)
     expect ask("bob", "read fuel-trim") == "ok fuel-trim 0"
+  })
+}
+
+const unfinished_line =
+  "error unfinished-line: the last line had no newline, so it wasn't carried out\n"
+
+// Plays a piped script on a connection of its own, which first asks for a seed. `script` is given
+// the seed's key. Its input then ends, and this returns all that it's sent until the bench closes.
+fn piped(script: fn(Str) -> List<u8>) -> Text {
+  socket = net.connect("127.0.0.1", 8090)
+  var tester = listener.wrap_outgoing(socket.id(), 5s)
+  tester.send("session extended\nseed\n")
+  for _ in 0..2 { _ = tester.read_line(100) }
+  tester.send(script(key_for(tester.read_line(100).utf8_lossy().trim_prefix("ok seed "))))
+  tester.flush()
+  Net.shutdown(socket)
+
+  var received = ""
+  loop {
+    more = tester.read_some(1_024) catch :closed { return received }
+    received.add(more.utf8_lossy())
+  }
+}
+
+test "a script's last line is refused aloud if it has no newline" with scenarios {
+  with_bench(() => {
+    since = checkpoint()
+    expect piped(key => concat(["key {key}\nstage fuel-trim 5\napply 0"]))
+      == "ok unlocked\nok staged fuel-trim 5\n{unfinished_line}"
+    expect_calibration(0, factory_values)
+    expect since.log_lines() == [`info: unlocked tester="127.0.0.1"`]
+  })
+}
+
+test "a key with no newline isn't tried, shown or logged" with scenarios {
+  with_bench(() => {
+    since = checkpoint()
+    expect piped(key => concat(["key {key}"])) == unfinished_line
+    expect since.log_lines().is_empty()
+  })
+}
+
+test "nothing is said of a blank last line, or of one after quit" with scenarios {
+  with_bench(() => {
+    expect piped(_ => concat(["ping\n  "])) == "ok pong\n"
+    expect piped(_ => concat(["quit\nping"])) == "ok bye\n"
   })
 }
 
