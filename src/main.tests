@@ -828,6 +828,38 @@ test "nothing is said of a blank last line, or of one after quit" with scenarios
   })
 }
 
+test "wherever a script is cut, each line is carried out or refused aloud" with scenarios {
+  script = "write fuel-trim 25\r\n \t\n write fuel-trim -12 \n"
+  sent = script[..each(0..=script.size)]
+  with_bench(() => {
+    lines = sent.split('\n').list()
+    var expected = "ok unlocked\n", trim = "0"
+    for at, line in lines {
+      value = line.words().last() else continue
+      if at == lines.size - 1 {
+        expected.add(unfinished_line)
+      } else {
+        expected.add("ok fuel-trim {value}\n")
+        trim = value
+      }
+    }
+
+    expect piped(key => concat(["key {key}\n{sent}"])) == expected
+    expect ask("reader", "read fuel-trim") == "ok fuel-trim {trim}"
+  })
+}
+
+test "a last line gets the error just if it would have got a reply" with scenarios {
+  size = each(1, 1_024)
+  with_bench(() => {
+    for byte in List.filled_by(256, byte => u8(byte)).filter(byte => byte != '\n') {
+      line = List.filled(size, byte)
+      is_blank = piped(_ => concat([line, "\n"])).is_empty()
+      expect piped(_ => copy line) == if is_blank { "" } else { unfinished_line }
+    }
+  })
+}
+
 test "a restart brings back the factory's state" with scenarios {
   with_bench(() => {
     unlock("ann")
