@@ -21,6 +21,7 @@ None.
 15. An `unknown-command`, `unknown-parameter` or `bad-value` reply is one line of printable ASCII, whatever was typed. The line that gets it changes nothing, apart from being a slip (rule 17), leaves the connection open, and doesn't keep a session alive.
 16. Such a reply shows that line, with a `*` for each hex digit of what may be a key or the secret, and hides nothing else. The line is split wherever two of the letters g to z stand side by side, and a stretch with 14 or more hex digits may be a key. So a key or the secret in a spelling that README.md lists never comes back. Only the line decides what's hidden, and never the real key or secret.
 17. After a slip, my session applies nothing until I've been warned or have sent `discard`. A *slip* is a line that gets `unknown-command`, `unknown-parameter` or `bad-value`, or a `stage` that gets `out-of-range`, while its session is unlocked. The warning is `partial-draft`, for the next `apply` that would otherwise be accepted. Only that, `discard` and the session's end forget slips.
+18. A line with no newline is never carried out. If my input ends partway through a line that isn't blank, I get `unfinished-line` after my other replies, and the connection closes. That isn't logged, and shows nothing of the line.
 
 ## Other rules
 - All testers share one control unit, with one count of wrong keys and one valid seed. So one tester's wrong keys make everyone wait, and one tester's new seed replaces another's. Each connection has its own session.
@@ -37,7 +38,7 @@ None.
 - A connection is closed once it has been silent for an hour more than the idle timeout, if a line has over 1,024 bytes, or if its replies back up unread for a minute.
 - One machine may take every connection. There's no limit for each address.
 - When the bench is full, a connection that hasn't sent a line yet may be closed to make room.
-- A line that's cut short by a dropped connection isn't carried out.
+- A last line with no newline gets `line-too-long`, and not `unfinished-line`, if the bench finds it too long before the input ends.
 - Commands and keys may be in either case, and a blank line gets no reply.
 - A form feed separates words as a space does, but an error reply shows it as `?`.
 - Keys are hidden before a line is cut to 60 characters, so the cut never shows the start of one.

@@ -90,6 +90,10 @@ Each reply is one line, which begins with `ok` or `error CODE:`. Only `help` sen
 
 Any other line gets `unknown-command`. The server may say `line-too-long`, `silent`, `busy` or `shutting-down` as it closes a connection.
 
+End every line with a newline, even a script's last. A line without one may have been cut short, so it's never carried out. If your input ends partway through a line that isn't blank, the bench says this after its other replies, and closes the connection. It isn't logged.
+
+    error unfinished-line: the last line had no newline, so it wasn't carried out
+
 ## A line that isn't understood
 An `unknown-command`, `unknown-parameter` or `bad-value` reply ends with the line that the bench got:
 
@@ -140,7 +144,7 @@ Proved, for every request that the control unit handles:
 - **Secrecy.** The control unit gives away nothing about the secret, or about the word that's sent with `key`, except whether that key unlocks the session. Given the same random bytes and times, it answers and acts just the same with any other secret or key (src/secrecy.stet).
 
 Proved, of the code around the control unit:
-- **Connections.** Only a tester's request changes the control unit. Each request is the one that was read from that tester's latest line, and no line is carried out twice. Each connection starts in the default session and keeps its own.
+- **Connections.** Only a tester's request changes the control unit. Each request is the one that was read from that tester's latest line that had its newline, and no line is carried out twice. Each connection starts in the default session and keeps its own.
 - **What's sent and logged.** While you're connected, each line that you're sent is fixed text, an error that shows your own latest line, or the reply to your latest request. What's logged for you is made from that reply, your address and the count of refusals.
 - **A line that's shown back.** The error is one line of printable ASCII, whatever was typed. It hides exactly the hex digits that the rule above names, before the line's gaps are closed up and it's cut. So if you typed a key or the secret as 14 or more hex digits, with no two of the letters g to z side by side among them, what's shown doesn't depend on those digits. A line with fewer than 14 hex digits has nothing hidden.
 - **The log.** Every event is handed to the log. So are the first ten refusals after the bench starts, and after each event. Each further refusal is counted once, and the count is handed over at the next event, unless it's 0. No other reply is logged or starts a new ten.
@@ -154,7 +158,7 @@ Only tested:
 - reading commands, and the calibration values' names and limits
 - that the control unit uses the options and the secret that you gave
 - that keys agree with SipHash's test vector and OpenSSL, and that seeds don't repeat
-- that each request gets its reply
+- that each request gets its reply, and that a last line with no newline gets `unfinished-line`
 - turning the control unit's answer into a reply's text, including the values, revisions, seeds and error codes in it. Only `failures` and `wait-ms` are proved that far
 - that an error shows the rest of its line as described and leaves the connection open, and that each listed spelling of a key meets the rule that hides it
 - what the log's lines say, apart from the number in a count, and that a count comes before its event

@@ -17,6 +17,11 @@ pub table BadLine   | message: Str {
 
 pub const greeting = "ok bench ECU ready, type help for the commands"
 
+pub const unfinished_line =
+  "error unfinished-line: the last line had no newline, so it wasn't carried out"
+
+pub fn is_blank(line: [u8]) -> Bool { line.trim().is_empty() }
+
 pub fn parse(line: [u8]) -> Command fails BadLine {
   text = line.lower_ascii().utf8_lossy()
   match text.words().list() {

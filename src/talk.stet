@@ -30,6 +30,7 @@ pub fn serve_tester(edit connection: listener.Connection, secret: Secret) {
     text == protocol.greeting
       or text == protocol.help()
       or text == bye
+      or (text == protocol.unfinished_line and listener.Connection.read_line failed :closed)
       or (last listener.Connection.read_line returned line
         and protocol.BadLine.all.any(bad_line => text == protocol.format_bad_line(bad_line, line)))
       or (last ask_ecu returned reply and text == protocol.format(reply))
@@ -78,7 +79,11 @@ pub fn serve_tester(edit connection: listener.Connection, secret: Secret) {
   send_line(edit connection, protocol.greeting)
   loop {
     connection.mark_idle()  // A shutdown doesn't wait for a connection that is between requests.
-    line = connection.read_line(max_line_size)
+    line = connection.read_line(max_line_size) catch :closed {
+      // What's left has no newline. It may have been cut short, so it isn't carried out.
+      if protocol.is_blank(connection.buffered()) { fail listener.EndReason.closed }
+      return send_line(edit connection, protocol.unfinished_line)
+    }
 
     // A typing slip doesn't close the connection. The listener turns web browsers away itself.
     command = protocol.parse(line) catch bad_line {

@@ -99,6 +99,18 @@ fn check_slips_are_shown(edit tester: Connection) {
   }
 }
 
+// Ends a script partway through the longest line allowed, and goes on reading.
+fn check_unfinished_line(port: net.Port) {
+  socket = net.connect("127.0.0.1", port)
+  var tester = greeted_tester(socket)
+  tester.send("ping\n".repeat(1_000) + "power-cycle".pad_end(1_024))
+  tester.flush()
+  Net.shutdown(socket)
+  for _ in 0..1_000 { expect_line(edit tester, "ok pong") }
+  _ = read_reply(edit tester, "error unfinished-line:")
+  expect_closed(edit tester)
+}
+
 fn check_many_testers(port: net.Port) {
   server = start_bench(port)
   var sockets = List<net.Conn>(), testers = List<Connection>()
@@ -107,6 +119,7 @@ fn check_many_testers(port: net.Port) {
 
   check_seeds_differ(edit testers)
   check_slips_are_shown(edit testers[0])
+  check_unfinished_line(port)
   unlock_and_write(edit testers[0])
   exchange(edit testers[1], "read idle-speed", "ok idle-speed 900")
   stop_bench(server)
