@@ -13,7 +13,7 @@ None.
 7. An accepted `write`, `apply` or `clear-faults` changes just the values or the fault codes that it names. A refused `write`, `stage`, `apply`, `undo` or `clear-faults` changes nothing, and keeps the draft, apart from remembering and forgetting slips (rule 17).
 8. The count and the wait that a reply shows are those that are enforced. The wait is rounded up to a whole millisecond.
 9. Between one event and the next, refusals add at most eleven lines to the log. An *event* is an unlock, a wrong key with any lockout that it starts, a power cycle, a change (rule 11) or an accepted `clear-faults`. A *refusal* is a refused key, or a seed that's refused in a lockout.
-10. Every refusal is accounted for exactly once, by its own line or in a count, unless the bench is killed outright or its log drops lines.
+10. Every refusal is accounted for exactly once, by its own line or in a count, unless the bench is killed outright, or its log drops lines or loses its end.
 11. A *change* is an accepted `write`, `apply` or `undo`. Each adds 1 to the revision and logs one line, even if every value stays the same. Nothing else moves the revision.
 12. A draft goes in whole or not at all, and only at the revision that its tester named. Nobody ever sees part of one applied.
 13. Only its own session sees a draft, and no draft outlives its session.
@@ -43,4 +43,5 @@ None.
 - A form feed separates words as a space does, but an error reply shows it as `?`.
 - Keys are hidden before a line is cut to 60 characters, so the cut never shows the start of one.
 - The log names a tester by IP address. A count of refusals names nobody.
+- If the bench is stopped while its log's reader is paused, the log's end can be lost with no line about the loss, and SIGTERM still exits with 0. To avoid that, send the log to a file, or keep its reader reading until the bench has exited.
 - SIGTERM and SIGINT give unfinished requests up to four seconds. SIGHUP closes every connection at once, and the bench then ends by that signal, unless it was started under `nohup`.

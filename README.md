@@ -128,7 +128,13 @@ A *refusal* is a `key refused` or a `seed refused in lockout`. After the bench s
 
 The count is lost if the bench is killed outright, as by `kill -9`, `kill -USR1` or a second Ctrl-C while it's stopping.
 
-Events have no limit, and the bench doesn't wait for its log. So a tester who cycles the power or writes without end can still flood it. Lines that can't be written in time are then dropped, even a change's, and the log later says how many.
+Events have no limit, and the bench doesn't wait for its log. So a tester who cycles the power or writes without end can still flood it. Lines that can't be written in time are then dropped, even a change's, and the log says how many if it can be written again before the bench exits.
+
+**The log's end can be lost without a word.** If the log's reader has paused when the bench is stopped, the bench only waits a few seconds for it. The lines that are still unwritten are then lost, including any count. Nothing in the log says so, and SIGTERM still exits with 0. To avoid that, send the log to a file, and read it from there:
+
+    tmp/main --listen 127.0.0.1:9000 2>>bench.log
+
+If you do pipe it, keep the reader reading until the bench has exited. A pager such as `less` doesn't.
 
 ## What's proved, and what's tested
 Proved, for every request that the control unit handles:
@@ -162,5 +168,5 @@ Only tested:
 - turning the control unit's answer into a reply's text, including the values, revisions, seeds and error codes in it. Only `failures` and `wait-ms` are proved that far
 - that an error shows the rest of its line as described and leaves the connection open, and that each listed spelling of a key meets the rule that hides it
 - what the log's lines say, apart from the number in a count, and that a count comes before its event
-- that the count is logged when a signal stops the bench, and that a flood of refusals makes a paused log drop nothing
+- that the count is logged when a signal stops the bench, that a flood of refusals makes a paused log drop nothing, and that a log that's read while the bench stops keeps its end
 - opening and closing connections, and testers who act at the same time, including that their changes are logged in order

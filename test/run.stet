@@ -150,6 +150,24 @@ fn check_events_survive_flood(port: net.Port) {
   stop_bench(server)
 }
 
+// A reader that paused loses nothing, so long as it reads on while the bench stops.
+fn check_log_is_whole_if_read(port: net.Port) {
+  server = start_bench(port, log: :pipe)
+  socket = net.connect("127.0.0.1", port)
+  var tester = greeted_tester(socket), log = log_of(server)
+  unlock_and_write(edit tester)
+  for _ in 2..=1_000 {
+    exchange(edit tester, "write idle-speed 900", "ok idle-speed 900")
+  }
+
+  _ = Exec.signal(server, :term, false)
+  _ = read_reply(edit log, "info: unlocked ")
+  start = `info: calibration changed tester="127.0.0.1" by="write"`
+  for revision in 1..=1_000 { _ = read_reply(edit log, "{start} revision={revision} ") }
+  expect_closed(edit log)
+  stop_bench(server)
+}
+
 const rival_drafts: List<Str> = [
   "idle-speed=700 rev-limit=5000 fuel-trim=-10 fan-start=90",
   "idle-speed=1100 rev-limit=7400 fuel-trim=20 fan-start=110",
@@ -235,6 +253,7 @@ fn main() {
   check_rival_drafts(port)
   check_full_bench(port)
   check_events_survive_flood(port)
+  check_log_is_whole_if_read(port)
   check_count_logged_at(:term, :exited(0), port)
   check_count_logged_at(:int, :exited(0), port)
   check_count_logged_at(:hup, :killed(1), port)
