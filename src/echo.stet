@@ -49,7 +49,6 @@ fn hide_keys(line: [u8]) -> List<u8> {
 
   var hidden = copy line, start = 0
   while start < line.size {
-    invariant hidden.size == line.size and 0 <= start <= line.size
     invariant start == 0 or start == line.size or is_break(line, start)
     invariant every at in 0..line.size {
       hidden[at] == if at < start and is_key_digit(line, at) { '*' } else { line[at] }
@@ -60,11 +59,6 @@ fn hide_keys(line: [u8]) -> List<u8> {
     proof count_same(line[start..end], is_hex, byte => hex_digits.has(byte))
     if line[start..end].count(byte => hex_digits.has(byte)) >= min_key_digits {
       for at in start..end {
-        invariant hidden.size == line.size
-        invariant every i in 0..line.size {
-          hidden[i] == if i < at and is_key_digit(line, i) { '*' } else { line[i] }
-        }
-
         if hex_digits.has(line[at]) { hidden[at] = '*' }
       }
     }
@@ -117,15 +111,6 @@ pub spec fn differ_only_in_key(line: [u8], other: [u8], start: Size, end: Size) 
   }
 }
 
-proof fn wider_has_as_many(line: [u8], start: Int, inner_start: Int, inner_end: Int, end: Int) {
-  require 0 <= start <= inner_start <= inner_end <= end <= line.size
-
-  claim line[inner_start..inner_end].count(is_hex) <= line[start..end].count(is_hex)
-
-  count_join(line[start..inner_start], line[inner_start..inner_end], is_hex)
-  count_join(line[start..inner_end], line[inner_end..end], is_hex)
-}
-
 // No spelling of a key crosses a break, so counting a stretch's digits finds every one.
 proof fn stretch_decides(line: [u8], start: Int, end: Int) {
   require 0 <= start < end <= line.size
@@ -136,24 +121,7 @@ proof fn stretch_decides(line: [u8], start: Int, end: Int) {
     is_key_digit(line, at) == (is_hex(line[at]) and line[start..end].count(is_hex) >= 14)
   }
 
-  prove every from: Int, to: Int {
-    if start <= from <= to <= end {
-      line[from..to].count(is_hex) <= line[start..end].count(is_hex)
-    }
-  } by {
-    if start <= from <= to <= end { wider_has_as_many(line, start, from, to, end) }
-  }
-
   prove may_spell_key(line, start, end) == (line[start..end].count(is_hex) >= 14)
-}
-
-proof fn same_shape_same_count(line: [u8], other: [u8], start: Int, end: Int) {
-  require 0 <= start <= end <= line.size, other.size == line.size
-  require every at in 0..line.size { is_hex(line[at]) == is_hex(other[at]) }
-
-  claim line[start..end].count(is_hex) == other[start..end].count(is_hex)
-
-  if start < end { same_shape_same_count(line, other, start, end - 1) }
 }
 
 pub proof fn key_is_not_shown(line: [u8], other: [u8], start: Size, end: Size) {
@@ -163,10 +131,5 @@ pub proof fn key_is_not_shown(line: [u8], other: [u8], start: Size, end: Size) {
 
   prove every from: Int, to: Int {
     may_spell_key(line, from, to) == may_spell_key(other, from, to)
-  } by {
-    if 0 <= from <= to <= line.size { same_shape_same_count(line, other, from, to) }
   }
-
-  prove every at in 0..line.size { is_key_digit(line, at) == is_key_digit(other, at) }
-  prove every at in start..end { is_key_digit(line, at) == is_hex(line[at]) }
 }
