@@ -152,7 +152,7 @@ Proved, for every request that the control unit handles:
 Proved, of the code around the control unit:
 - **Connections.** Only a tester's request changes the control unit. Each request is the one that was read from that tester's latest line that had its newline, and no line is carried out twice. Each connection starts in the default session and keeps its own.
 - **What's sent and logged.** While you're connected, each line that you're sent is fixed text, an error that shows your own latest line, or the reply to your latest request. What's logged for you is made from that reply, your address and the count of refusals.
-- **A line that's shown back.** The error is one line of printable ASCII, whatever was typed. It hides exactly the hex digits that the rule above names, before the line's gaps are closed up and it's cut. So if you typed a key or the secret as 14 or more hex digits, with no two of the letters g to z side by side among them, what's shown doesn't depend on those digits. A line with fewer than 14 hex digits has nothing hidden.
+- **A line that's shown back.** The error is one line of printable ASCII, whatever was typed. If you typed a key or the secret as 14 or more hex digits, with no two of the letters g to z side by side among them, what's shown doesn't depend on those digits. The rule hides nothing in a line with fewer than 14 hex digits. Nothing is proved of a key that's typed any other way.
 - **The log.** Every event is handed to the log. So are the first ten refusals after the bench starts, and after each event. Each further refusal is counted once, and the count is handed over at the next event, unless it's 0. No other reply is logged or starts a new ten.
 - **A full bench.** The `busy` line is written to a tester whom the listener turns away. The listener's part, and the line's arrival, are only tested.
 

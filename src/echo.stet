@@ -4,7 +4,7 @@
 
 const max_shown = 60
 
-// A key has 16, but a couple may be left out, as leading zeros often are.
+// A key has 16 hex digits, but a couple may be left out, as leading zeros often are.
 const min_key_digits = 14
 
 pub spec fn is_printable(text: [u8]) -> Bool {
@@ -124,6 +124,7 @@ proof fn stretch_decides(line: [u8], start: Int, end: Int) {
   prove may_spell_key(line, start, end) == (line[start..end].count(is_hex) >= 14)
 }
 
+// Changing a key's digits moves no stretch and changes no count, so the same places are hidden.
 pub proof fn key_is_not_shown(line: [u8], other: [u8], start: Size, end: Size) {
   require differ_only_in_key(line, other, start, end)
 

@@ -254,7 +254,7 @@ pub fn Ecu.handle(
     }
   }
 
-  // Nobody is shut out for longer than the ceiling, or for a first or second slip.
+  // Nobody is shut out for longer than the ceiling, or for a first or second wrong key.
   claim if result is :seed(:locked_out(_)) and now >= before.last_failure {
     now - before.last_failure < before.policy.ceiling and before.failures >= 3
   }
