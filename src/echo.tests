@@ -1,4 +1,3 @@
-import arrays
 import codec
 
 expect shown("  Stage\t fuel-trim   1.5\r") == "Stage fuel-trim 1.5"
@@ -90,9 +89,8 @@ test "no spelling in README.md shows anything of a key or the secret, wherever i
   after: List<u8>,
 ) {
   size = each(8, 16)  // A key has half as many bytes as the secret.
-  [line, other] =
-    arrays.map(secrets, secret => concat([before, spelling.of(secret[..size]), after]))
-  expect shown(line) == shown(other)
+  lines = secrets.map(secret => concat([before, spelling.of(secret[..size]), after]))
+  expect shown(lines[0]) == shown(lines[1])
 }
 
 test "14 hex digits are enough to be hidden, with lone letters among them" {
