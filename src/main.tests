@@ -3,66 +3,26 @@ import clock { FakeRandom }
 import codec
 import fake_net
 import net
-import siphash
 import tasks
 import server/listener
 import server/scenarios { checkpoint, close, run_command, send_sigterm, wait, write_bytes }
+import ./scenes/helpers {
+  Ending, Parameter, ask, ask_repeatedly, bad_value, changed, end_session, expect_calibration,
+  expect_only_change, factory_values, greeting, is_unlocked, key_for, locked, next_key, no_draft,
+  no_seed, not_extended, nothing_to_undo, parameters, partial_draft, repeated, secret_digits,
+  send_wrong_key, start_extended, unknown_command, unknown_parameter, unlock,
+}
 
-const greeting = "ok bench ECU ready, type help for the commands\n"
-const secret_digits = "000102030405060708090a0b0c0d0e0f"
-const no_seed = "error no-seed: this session has no valid seed, so ask for a new one"
-const locked = "error locked: unlock this session with a seed and its key first"
-const no_draft = "error no-draft: stage a value first"
-const nothing_to_undo = "error nothing-to-undo: the unit remembers no earlier calibration"
-const partial_draft = "error partial-draft: a line was refused, so check the draft and apply again"
-const changed = `info: calibration changed tester="127.0.0.1" `
-const not_extended = "error not-extended: start an extended session first"
-const unknown_command = "error unknown-command: type help for the commands; you sent: "
-const unknown_parameter = "error unknown-parameter: type help for the names; you sent: "
-
-const bad_value =
-  "error bad-value: a value is a whole number, in the range that help shows; you sent: "
-
-fn with_bench(options: [Str] = [], scenario: fn()) {
+// Plays a scene on a bench that's already listening.
+pub fn with_bench(options: [Str] = [], scene: fn()) {
   settings: List<Str> = ["--listen", "127.0.0.1:8090", "WORKSHOP_SECRET={secret_digits}"]
-  scenarios.run(main, settings: settings + options, scenario)
+  scenarios.run(main, settings: settings + options, scene)
 }
 
-// Sends a line on the tester's connection, which stays open, and returns the reply.
-fn ask(tester: Str, line: Str) -> Text {
-  write_bytes(tester, "{line}\n", 1s).bytes().utf8_lossy().trim_prefix(greeting).trim_suffix("\n")
+// Plays a scene that starts the bench itself.
+pub fn with_stopped_bench(secret: Str, scene: fn()) {
+  scenarios.run(main, autostart: false, settings: ["WORKSHOP_SECRET={secret}"], scene)
 }
-
-fn key_for(seed: Str) -> Text {
-  codec.hex(
-    siphash.siphash([0, 1, 2, 3, 4, 5, 6, 7, 8, 9, 10, 11, 12, 13, 14, 15], seed).le_bytes()
-  )
-}
-
-// Asks for a seed, and works out its key as a tester would.
-fn next_key(tester: Str) -> Text {
-  reply = ask(tester, "seed")
-  seed = reply.strip_prefix("ok seed ") else panic("no seed: {reply}")
-  expect seed.size == 32
-  key_for(seed)
-}
-
-fn start_extended(tester: Str) {
-  expect ask(tester, "session extended") == "ok session extended"
-}
-
-fn unlock(tester: Str) {
-  start_extended(tester)
-  expect ask(tester, "key {next_key(tester)}") == "ok unlocked"
-}
-
-fn send_wrong_key(tester: Str) -> Text {
-  start_extended(tester)
-  _ = next_key(tester)
-  ask(tester, "key 0000000000000000")
-}
-
-fn is_unlocked(tester: Str) -> Bool { ask(tester, "status").contains("access=unlocked") }
 
 test "a tester is greeted, reads a value and leaves" with scenarios {
   with_bench(() => {
@@ -394,7 +354,7 @@ test "testers who guess at the same time get three guesses between them" with sc
 
 test "a time of zero is refused" with scenarios {
   option = each("--idle-timeout", "--first-delay", "--max-delay")
-  scenarios.run(main, autostart: false, settings: ["WORKSHOP_SECRET={secret_digits}"], () => {
+  with_stopped_bench(secret_digits, () => {
     result = run_command("--listen 127.0.0.1:8090 {option} 0s")
     expect result.exit_code == 2 and result.stderr.contains(option)
   })
@@ -437,29 +397,8 @@ test "a calibration value stays in its range" with scenarios {
   })
 }
 
-// The names, ranges and factory values are written out here, so that a slip in the table is
-// noticed.
-data Calibration { name: Str, low: Int, high: Int, factory: Int }
-
-const calibrations: List<Calibration> = [
-  Calibration { name: "idle-speed", low: 600, high: 1_200, factory: 800 },
-  Calibration { name: "rev-limit", low: 4_000, high: 7_500, factory: 6_500 },
-  Calibration { name: "fuel-trim", low: -25, high: 25, factory: 0 },
-  Calibration { name: "fan-start", low: 85, high: 115, factory: 96 },
-]
-
-// Expects that the unit is as it left the factory, except that `name` has `value`.
-fn expect_only_change(name: Str, value: Int) {
-  for calibration in calibrations {
-    expected = if calibration.name == name { value } else { calibration.factory }
-    expect ask("reader", "read {calibration.name}") == "ok {calibration.name} {expected}"
-  }
-
-  expect ask("reader", "faults") == "ok faults P0117 P0171 P0301"
-}
-
 test "a write changes its own value alone, and a refused one changes nothing" with scenarios {
-  Calibration { name, low, high, .. } = calibrations[each(0..calibrations.size)]
+  Parameter { name, low, high, .. } = parameters[each(0..parameters.size)]
   with_bench(() => {
     unlock("ann")
     for (accepted, refused) in [(low, high + 1), (high, low - 1)] {
@@ -470,12 +409,6 @@ test "a write changes its own value alone, and a refused one changes nothing" wi
       expect_only_change(name, accepted)
     }
   })
-}
-
-const factory_values = "idle-speed=800 rev-limit=6500 fuel-trim=0 fan-start=96"
-
-fn expect_calibration(revision: Int, values: Str) {
-  expect ask("reader", "calibration") == "ok calibration revision={revision} {values}"
 }
 
 test "every accepted write makes a revision, even of the same value" with scenarios {
@@ -513,7 +446,7 @@ test "a draft keeps the latest value for each name, and only its session sees it
 }
 
 test "stage is refused just as write is, and the draft is kept" with scenarios {
-  Calibration { name, low, high, .. } = calibrations[each(0..calibrations.size)]
+  Parameter { name, low, high, .. } = parameters[each(0..parameters.size)]
   with_bench(() => {
     unlock("ann")
     start_extended("bob")
@@ -948,14 +881,6 @@ test "a seed that's refused partway through a wait is logged with what's left" w
 const key_refused = `warn: key refused tester="127.0.0.1" reason="not_extended"`
 const power_cycled = `info: power cycled tester="127.0.0.1"`
 
-fn repeated(line: Str, count: Size) -> List<Text> { List.filled_by(count, _ => "{line}") }
-
-// Sends a line many times over, and expects each reply to begin with `start`.
-fn ask_repeatedly(tester: Str, line: Str, count: Size, start: Str) {
-  replies = ask(tester, repeated(line, count).join("\n"))
-  expect replies.lines().size == count and replies.lines().all(reply => reply.starts_with(start))
-}
-
 // The log's lines, cut off before a tester's address and what follows it.
 fn messages(since: scenarios.Checkpoint) -> List<Text> {
   since.log_lines().map(line => "{line.cut_text(" tester=").0}")
@@ -1341,7 +1266,7 @@ fn observe(world: World, script: [(Str, Str)]) -> Observed {
   secret = codec.hex(world.secret)
   var observed = Observed {}, key = "0".repeat(16)
   with Random = FakeRandom.new() {
-    scenarios.run(main, autostart: false, settings: ["WORKSHOP_SECRET={secret}"], () => {
+    with_stopped_bench(secret, () => {
       fake_net.Network.set_faults(fake_net.no_faults)  // Not even a millisecond's delay.
       since = checkpoint()
       scenarios.start(["--listen", "127.0.0.1:8090"])
@@ -1354,10 +1279,7 @@ fn observe(world: World, script: [(Str, Str)]) -> Observed {
           .replace("SECRET", secret)
           .replace("SPLIT", "{key[..8]} {key[8..]}")
         reply = ask(tester, typed)
-        if reply.strip_prefix("ok seed ") is some(seed) {
-          key = codec.hex(siphash.siphash(world.secret, seed).le_bytes())
-        }
-
+        if reply.strip_prefix("ok seed ") is some(seed) { key = key_for(seed, secret) }
         observed.replies.push(reply)
       }
 
@@ -1444,19 +1366,6 @@ test "a count of refusals is the same whatever the secret and the refused keys a
   expect observed.log.last() == "warn: refusals not logged count=5"
 }
 
-type Ending = idle | new_session | default_session | reconnect | own_power_cycle | other_power_cycle
-
-fn end_session(tester: Str, ending: Ending) {
-  match ending {
-    :idle => wait(60s)
-    :new_session => start_extended(tester)
-    :default_session => expect ask(tester, "session default") == "ok session default"
-    :reconnect => close(tester)
-    :own_power_cycle => expect ask(tester, "power-cycle") == "ok power cycled"
-    :other_power_cycle => expect ask("passer-by", "power-cycle") == "ok power cycled"
-  }
-}
-
 test "a session's unlock and its seed end with it" with scenarios {
   ending = each(Ending.all)
   with_bench(() => {
@@ -1474,7 +1383,7 @@ test "a session's unlock and its seed end with it" with scenarios {
 
 test "the bench doesn't start without a good secret, and doesn't show a bad one" with scenarios {
   given = each("", "0badc0de", "{secret_digits}0badc0de")
-  scenarios.run(main, autostart: false, settings: ["WORKSHOP_SECRET={given}"], () => {
+  with_stopped_bench(given, () => {
     result = run_command("--listen 127.0.0.1:8090")
     expect result.exit_code == 2
     expect result.stderr.contains("WORKSHOP_SECRET") and not result.stderr.contains("0badc0de")
