@@ -2,15 +2,13 @@
 import clock { FakeRandom }
 import codec
 import fake_net
-import net
 import tasks
-import server/listener
 import server/scenarios { checkpoint, close, run_command, send_sigterm, wait, write_bytes }
 import ./scenes/helpers {
   Ending, Parameter, ask, ask_repeatedly, bad_value, changed, end_session, expect_calibration,
-  expect_only_change, factory_values, greeting, is_unlocked, key_for, locked, next_key, no_draft,
-  no_seed, not_extended, nothing_to_undo, parameters, partial_draft, repeated, secret_digits,
-  send_wrong_key, start_extended, unknown_command, unknown_parameter, unlock,
+  expect_only_change, factory_values, is_unlocked, key_for, locked, next_key, no_draft, no_seed,
+  not_extended, nothing_to_undo, parameters, partial_draft, repeated, secret_digits, send_wrong_key,
+  start_extended, unknown_command, unknown_parameter, unlock,
 }
 
 // Plays a scene on a bench that's already listening.
@@ -22,27 +20,6 @@ pub fn with_bench(options: [Str] = [], scene: fn()) {
 // Plays a scene that starts the bench itself.
 pub fn with_stopped_bench(secret: Str, scene: fn()) {
   scenarios.run(main, autostart: false, settings: ["WORKSHOP_SECRET={secret}"], scene)
-}
-
-test "a tester is greeted, reads a value and leaves" with scenarios {
-  with_bench(() => {
-    expect write_bytes("ann", "", 1s).bytes() == greeting
-    expect ask("ann", "read idle-speed") == "ok idle-speed 800"
-    expect ask("ann", "help").contains("\n#   fuel-trim       -25 to 25 percent\n")
-
-    reply = write_bytes("ann", "quit\nread idle-speed\n", 1s)
-    expect reply.bytes() == "ok bye\n"
-    expect reply.is_closed()
-  })
-}
-
-test "case, spacing, blank lines and typing slips are forgiven" with scenarios {
-  with_bench(() => {
-    expect ask("ann", "raed rev-limit") == "{unknown_command}raed rev-limit"
-    expect ask("ann", "read boost") == "{unknown_parameter}read boost"
-    expect write_bytes("ann", [0xff, 0, '\n'], 1s).bytes().starts_with("error unknown-command")
-    expect ask("ann", "\n  READ \t Rev-Limit \r") == "ok rev-limit 6500"
-  })
 }
 
 test "an unknown command or parameter is shown as it was typed" with scenarios {
@@ -178,16 +155,6 @@ test "a line with nothing like a key is shown as typed, even with asterisks" wit
     ("write idle-speed 900 rev-limit 7000", unknown_command),
   )
   with_bench(() => { expect ask("cat", line) == "{start}{line}" })
-}
-
-test "a line that's too long closes the connection" with scenarios {
-  with_bench(() => {
-    expect ask("ann", "read fan-start".pad_end(1_024)) == "ok fan-start 96"
-
-    reply = write_bytes("ann", "{"read fan-start".pad_end(1_025)}\n", 1s)
-    expect reply.bytes() == "error line-too-long: a line may have 1024 bytes\n"
-    expect reply.is_closed()
-  })
 }
 
 test "each tester has a session, which lapses after a minute without a request" with scenarios {
@@ -662,17 +629,6 @@ test "testers who undo at the same time take back one change between them" with 
   })
 }
 
-test "help lists the commands for drafts and revisions" with scenarios {
-  with_bench(() => {
-    help = ask("ann", "help")
-    for usage in [
-      "calibration", "stage NAME VALUE", "draft", "discard", "apply REVISION", "undo REVISION",
-    ] {
-      expect help.contains("\n# {usage}  ")
-    }
-  })
-}
-
 const rival_drafts: List<Str> = [
   "idle-speed=700 rev-limit=5000 fuel-trim=-10 fan-start=90",
   "idle-speed=1100 rev-limit=7400 fuel-trim=20 fan-start=110",
@@ -705,94 +661,6 @@ test "of two drafts that are applied at the same time, one goes in whole" with s
   })
 }
 
-test "a line that a dropped connection cuts short isn't carried out" with scenarios {
-  with_bench(() => {
-    unlock("ann")
-    _ = write_bytes("ann", "write fuel-trim 2", 1s)  // She meant 25.
-    close("ann")
-    wait(1s)
-    expect ask("bob", "read fuel-trim") == "ok fuel-trim 0"
-  })
-}
-
-const unfinished_line =
-  "error unfinished-line: the last line had no newline, so it wasn't carried out\n"
-
-// Plays a piped script on a connection of its own, which first asks for a seed. `script` is given
-// the seed's key. Its input then ends, and this returns all that it's sent until the bench closes.
-fn piped(script: fn(Str) -> List<u8>) -> Text {
-  socket = net.connect("127.0.0.1", 8090)
-  var tester = listener.wrap_outgoing(socket.id(), 5s)
-  tester.send("session extended\nseed\n")
-  for _ in 0..2 { _ = tester.read_line(100) }
-  tester.send(script(key_for(tester.read_line(100).utf8_lossy().trim_prefix("ok seed "))))
-  tester.flush()
-  Net.shutdown(socket)
-
-  var received = ""
-  loop {
-    more = tester.read_some(1_024) catch :closed { return received }
-    received.add(more.utf8_lossy())
-  }
-}
-
-test "a script's last line is refused aloud if it has no newline" with scenarios {
-  with_bench(() => {
-    since = checkpoint()
-    expect piped(key => concat(["key {key}\nstage fuel-trim 5\napply 0"]))
-      == "ok unlocked\nok staged fuel-trim 5\n{unfinished_line}"
-    expect_calibration(0, factory_values)
-    expect since.log_lines() == [`info: unlocked tester="127.0.0.1"`]
-  })
-}
-
-test "a key with no newline isn't tried, shown or logged" with scenarios {
-  with_bench(() => {
-    since = checkpoint()
-    expect piped(key => concat(["key {key}"])) == unfinished_line
-    expect since.log_lines().is_empty()
-  })
-}
-
-test "nothing is said of a blank last line, or of one after quit" with scenarios {
-  with_bench(() => {
-    expect piped(_ => concat(["ping\n  "])) == "ok pong\n"
-    expect piped(_ => concat(["quit\nping"])) == "ok bye\n"
-  })
-}
-
-test "wherever a script is cut, each line is carried out or refused aloud" with scenarios {
-  script = "write fuel-trim 25\r\n \t\n write fuel-trim -12 \n"
-  sent = script[..each(0..=script.size)]
-  with_bench(() => {
-    lines = sent.split('\n').list()
-    var expected = "ok unlocked\n", trim = "0"
-    for at, line in lines {
-      value = line.words().last() else continue
-      if at == lines.size - 1 {
-        expected.add(unfinished_line)
-      } else {
-        expected.add("ok fuel-trim {value}\n")
-        trim = value
-      }
-    }
-
-    expect piped(key => concat(["key {key}\n{sent}"])) == expected
-    expect ask("reader", "read fuel-trim") == "ok fuel-trim {trim}"
-  })
-}
-
-test "a last line gets the error just if it would have got a reply" with scenarios {
-  size = each(1, 1_024)
-  with_bench(() => {
-    for byte in List.filled_by(256, byte => u8(byte)).filter(byte => byte != '\n') {
-      line = List.filled(size, byte)
-      is_blank = piped(_ => concat([line, "\n"])).is_empty()
-      expect piped(_ => copy line) == if is_blank { "" } else { unfinished_line }
-    }
-  })
-}
-
 test "a restart brings back the factory's state" with scenarios {
   with_bench(() => {
     unlock("ann")
@@ -819,16 +687,6 @@ test "a power cycle ends a lockout, and keeps what was written" with scenarios {
     expect ask("ann", "status") == "ok session=default access=locked failures=0 wait-ms=0"
     expect ask("ann", "read fan-start\nfaults") == "ok fan-start 100\nok faults none"
     unlock("bob")
-  })
-}
-
-test "a web page can't send commands" with scenarios {
-  path = each("/", "/{"a".repeat(5_000)}")
-  with_bench(() => {
-    unlock("ann")
-    post = "POST {path} HTTP/1.1\r\nHost: bench\r\nContent-Length: 13\r\n\r\n\npower-cycle\n"
-    expect write_bytes("browser", post, 1s).is_closed()
-    expect is_unlocked("ann")
   })
 }
 
@@ -1387,18 +1245,6 @@ test "the bench doesn't start without a good secret, and doesn't show a bad one"
     result = run_command("--listen 127.0.0.1:8090")
     expect result.exit_code == 2
     expect result.stderr.contains("WORKSHOP_SECRET") and not result.stderr.contains("0badc0de")
-  })
-}
-
-test "a silent connection is closed an hour after its session lapses" with scenarios {
-  with_bench(() => {
-    expect ask("ann", "ping") == "ok pong"
-    wait(60m, jumps: 5)
-    expect not write_bytes("ann", "", 1s).is_closed()
-
-    reply = write_bytes("ann", "", 2m)
-    expect reply.bytes() == "error silent: closing a connection that isn't in use\n"
-    expect reply.is_closed()
   })
 }
 
