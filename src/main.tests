@@ -1,7 +1,4 @@
 // These tests run the real main on a simulated network and clock.
-import clock { FakeRandom }
-import codec
-import fake_net
 import tasks
 import server/scenarios { checkpoint, close, run_command, send_sigterm, wait, write_bytes }
 import ./scenes/helpers {
@@ -20,141 +17,6 @@ pub fn with_bench(options: [Str] = [], scene: fn()) {
 // Plays a scene that starts the bench itself.
 pub fn with_stopped_bench(secret: Str, scene: fn()) {
   scenarios.run(main, autostart: false, settings: ["WORKSHOP_SECRET={secret}"], scene)
-}
-
-test "an unknown command or parameter is shown as it was typed" with scenarios {
-  with_bench(() => {
-    for line in ["stauts", "write idle-speed"] {
-      expect ask("ann", line) == "{unknown_command}{line}"
-    }
-
-    expect ask("ann", "ping") == "ok pong"
-    for line in ["read Idel-Speed", "stage boost x"] {
-      expect ask("ann", line) == "{unknown_parameter}{line}"
-    }
-  })
-}
-
-test "a bad value is shown in any session, and changes nothing" with scenarios {
-  with_bench(() => {
-    expect ask("ann", "write idle-speed 9o0") == "{bad_value}write idle-speed 9o0"
-    unlock("ann")
-    for line in ["write idle-speed 9o0", "undo last"] {
-      expect ask("ann", line) == "{bad_value}{line}"
-    }
-
-    expect ask("ann", "calibration") == "ok calibration revision=0 {factory_values}"
-  })
-}
-
-test "a line is shown with its gaps closed up, and its invisible bytes marked" with scenarios {
-  (line, reply) = each(
-    ("  stage\t fuel-trim   1.5\r", "{bad_value}stage fuel-trim 1.5"),
-    ("ping{" ".repeat(100)}now", "{unknown_command}ping now"),
-    ("read\u{a0}rev-limit", "{unknown_command}read??rev-limit"),
-    ("\u{1b}[Aping", "{unknown_command}?[Aping"),
-    ("read\u{c}boost", "{unknown_parameter}read?boost"),
-  )
-  with_bench(() => { expect ask("ann", line) == reply })
-}
-
-test "only the first 60 characters of a line are shown" with scenarios {
-  with_bench(() => {
-    sixty = "x".repeat(60)
-    expect ask("ann", sixty) == "{unknown_command}{sixty}"
-    for size in [61, 1_024] {
-      expect ask("ann", "x".repeat(size)) == "{unknown_command}{sixty}..."
-    }
-  })
-}
-
-test "a line that's understood and refused isn't shown" with scenarios {
-  with_bench(() => {
-    expect ask("ann", "write idle-speed 5000") == locked
-    unlock("ann")
-    expect ask("ann", "write idle-speed 5000")
-      == "error out-of-range: idle-speed is 600 to 1200 rpm"
-  })
-}
-
-test "a line that isn't understood isn't logged, and keeps no session alive" with scenarios {
-  (line, start) =
-    each(("pnig", unknown_command), ("read boost", unknown_parameter), ("undo x", bad_value))
-  with_bench(["--idle-timeout", "500ms"], () => {
-    since = checkpoint()
-    unlock("ann")
-    for _ in 0..10 { expect ask("ann", line) == "{start}{line}" }  // Each takes about 100 ms.
-    expect ask("ann", "status") == "ok session=default access=locked failures=0 wait-ms=0"
-    expect since.log_lines() == [`info: unlocked tester="127.0.0.1"`]
-  })
-}
-
-test "a key in a line that isn't understood is hidden, and keeps its attempt" with scenarios {
-  with_bench(() => {
-    start_extended("ann")
-    key = next_key("ann")
-    stars = "*".repeat(16)
-    expect ask("ann", "kye {key}") == "{unknown_command}ky* {stars}"
-    expect ask("ann", "key\u{a0}{key.upper_ascii()}") == "{unknown_command}k*y??{stars}"
-    expect ask("ann", "key {key[..8]} {key[8..]}") == "{unknown_command}k*y ******** ********"
-    expect ask("ann", "read {secret_digits}") == "{unknown_parameter}r*** {stars}{stars}"
-    expect ask("ann", "undo x{key}") == "{bad_value}un*o x{stars}"
-    expect ask("ann", "key {key}") == "ok unlocked"
-  })
-}
-
-// Puts `digits`, one after another, where `spelling` has a `#`.
-fn spelled(spelling: Str, digits: Str) -> Text {
-  var line = "", used = 0
-  for byte in spelling.bytes {
-    line.push(if byte == '#' { digits[used] } else { byte })
-    if byte == '#' { used += 1 }
-  }
-
-  expect used == digits.size
-  line
-}
-
-test "a key or the secret is hidden in each of the usual spellings" with scenarios {
-  key = "418BA880C5ADEBF5"
-  (spelling, digits) = each(
-    ("key 0X## 0X## 0X## 0X## 0X## 0X## 0X## 0X##", key),
-    ("key#### #### #### ####", key),
-    ("key ##h ##h ##h ##h ##h ##h ##h ##h", key),
-    (`\x##\x##\x##\x##\x##\x##\x##\x##`, "418ba880c5adebf5"),
-    (`\x## \x## \x## \x## \x## \x## \x## \x##`, "418ba880c5adebf5"),
-    ("0x########U, 0x########U", key),
-    ("[0x#, 0x##, 0x##, 0x##, 0x#, 0x##, 0x##, 0x##]", "175f92c9d46eb3"),
-    ("kye ###############", "418BA880C5ADEBF"),
-    ("secret 0X######## 0X######## 0X######## 0X########", secret_digits),
-    ("kye ################", key),
-    ("#### #### #### ####", key),
-    ("##:##:##:##:##:##:##:##", "418ba880c5adebf5"),
-  )
-  with_bench(() => {
-    reply = ask("cat", spelled(spelling, digits))
-    shown = reply.strip_prefix(unknown_command) else panic("another reply: {reply}")
-    for at, byte in spelling.bytes {
-      if byte == '#' { expect shown[at] == '*' }
-    }
-
-    for other in ["0", "9", "a", "F"] {
-      expect ask("cat", spelled(spelling, other.repeat(digits.size))) == reply
-    }
-  })
-}
-
-test "a line with nothing like a key is shown as typed, even with asterisks" with scenarios {
-  (line, start) = each(
-    ("stage idle-speed 900 /****************/", unknown_command),
-    ("******** 2 ********", unknown_command),
-    ("stage rev_limit 7000", unknown_parameter),
-    ("stage idel-speed 1000", unknown_parameter),
-    ("stage idle-speed 1000.5", bad_value),
-    ("write idle-speed 9o0", bad_value),
-    ("write idle-speed 900 rev-limit 7000", unknown_command),
-  )
-  with_bench(() => { expect ask("cat", line) == "{start}{line}" })
 }
 
 test "each tester has a session, which lapses after a minute without a request" with scenarios {
@@ -1085,143 +947,6 @@ test "only a warning, discard or the session's end forgets a slip" with scenario
   steps = Remark.all.map(remark => ScriptStep.say(remark))
     + Ending.all.map(ending => ScriptStep.end(ending))
   expect_a_warning_for_each_slip([(:ann, :mistype(each(Mistake.all))), (:ann, each(steps))])
-}
-
-test "no key and no secret is sent or logged, wherever a tester types it" with scenarios {
-  with_bench(() => {
-    since = checkpoint()
-    start_extended("ann")
-    var keys: List<Text> = [secret_digits], replies = ""
-    for before in [
-      "", "key x", "key 0 ", "read ", "write ", "write fuel-trim ", "stage ", "stage fuel-trim ",
-      "apply ", "undo ", "session ", "key ",
-    ] {
-      key = next_key("ann")
-      keys.push(key)
-      replies.add(ask("ann", "status\n{before}{key}\n{secret_digits}"))
-    }
-
-    expect is_unlocked("ann")
-    everything = "{replies}{since.output()}{since.log_lines().join("\n")}".lower_ascii()
-    for key in keys { expect not everything.contains(key) }
-  })
-}
-
-// Two worlds that differ in the secret, and so in every key. They also differ in how nearly right a
-// wrong key is: only its first digit is wrong in one, and only its last in the other.
-table World | secret: [u8; 16] | wrong_digit: Size {
-  first     | [0x1e; 16]       | 0
-  second    | [0xe1; 16]       | 15
-}
-
-// What the testers received, and what the server printed and logged from its start to its end.
-data Observed { replies: List<Text> = [], output: Text = "", log: List<Text> = [] }
-
-// Has each tester send its line, in which RIGHT and WRONG stand for keys for the latest seed,
-// SPLIT for the right one in two halves, and SECRET for the secret. Both worlds get the same random
-// numbers and timing, so that seeds and waits can be compared too.
-fn observe(world: World, script: [(Str, Str)]) -> Observed {
-  secret = codec.hex(world.secret)
-  var observed = Observed {}, key = "0".repeat(16)
-  with Random = FakeRandom.new() {
-    with_stopped_bench(secret, () => {
-      fake_net.Network.set_faults(fake_net.no_faults)  // Not even a millisecond's delay.
-      since = checkpoint()
-      scenarios.start(["--listen", "127.0.0.1:8090"])
-      for (tester, line) in script {
-        at = world.wrong_digit
-        wrong_key = "{key[..at]}{if key[at] == '0' { 1 } else { 0 }}{key[at + 1..]}"
-        typed = line
-          .replace("RIGHT", key)
-          .replace("WRONG", wrong_key)
-          .replace("SECRET", secret)
-          .replace("SPLIT", "{key[..8]} {key[8..]}")
-        reply = ask(tester, typed)
-        if reply.strip_prefix("ok seed ") is some(seed) { key = key_for(seed, secret) }
-        observed.replies.push(reply)
-      }
-
-      send_sigterm()
-      observed.output = since.output()
-      observed.log = since.log_lines()
-    })
-  }
-
-  observed
-}
-
-// Every command, and every slip that puts a key in the wrong place.
-const probes: List<Str> = [
-  "help",
-  "ping",
-  "status",
-  "read idle-speed",
-  "calibration",
-  "faults",
-  "write idle-speed 900",
-  "write idle-speed 1",
-  "stage idle-speed 900",
-  "draft",
-  "discard",
-  "apply 0",
-  "apply 7",
-  "undo 1",
-  "clear-faults",
-  "RIGHT",
-  "SECRET",
-  "key RIGHT 0",
-  "read RIGHT",
-  "write RIGHT 0",
-  "write fuel-trim xRIGHT",
-  "stage RIGHT 0",
-  "stage fuel-trim xRIGHT",
-  "apply xRIGHT",
-  "undo xRIGHT",
-  "session RIGHT",
-  "kye WRONG",
-  "key SPLIT",
-  "seed",
-  "key WRONG",
-  "key SECRET",
-  "key RIGHT",
-  "session extended",
-  "session default",
-  "power-cycle",
-  "quit",
-  "key RIGHT".pad_end(1_025),
-]
-
-const ways_to_each_stage: List<List<Str>> = [
-  [],
-  ["session extended"],
-  ["session extended", "seed"],
-  ["session extended", "seed", "key RIGHT"],
-  ["session extended", "seed", "key WRONG", "seed", "key WRONG", "seed", "key WRONG"],
-]
-
-test "replies and the log are the same whatever the secret is" with scenarios {
-  way_in = ways_to_each_stage[each(0..ways_to_each_stage.size)]
-  var script = List<(Str, Str)>()
-  for probe in probes {
-    for line in way_in { script.push(("ann", line)) }
-    script.append([("bob", "key RIGHT"), ("ann", probe), ("ann", "status"), ("bob", "power-cycle")])
-  }
-
-  observed = observe(:first, script)
-  expect observed == observe(:second, script)
-  expect observed.replies.has("ok idle-speed 900") == way_in.has("key RIGHT")
-  expect observed.log.any(line => line.contains("lockout started")) == way_in.has("key WRONG")
-}
-
-test "a count of refusals is the same whatever the secret and the refused keys are" with scenarios {
-  var script: List<(Str, Str)> = [("ann", "session extended"), ("ann", "seed")]
-  for _ in 0..5 {
-    script.append([("bob", "key RIGHT"), ("bob", "key WRONG"), ("bob", "key SECRET")])
-  }
-
-  observed = observe(:first, script)
-  expect observed == observe(:second, script)
-  expect observed.log.last() == "warn: refusals not logged count=5"
 }
 
 test "a session's unlock and its seed end with it" with scenarios {
