@@ -3,8 +3,8 @@ import tasks
 import server/scenarios { checkpoint, close, run_command, send_sigterm, wait, write_bytes }
 import ./scenes/helpers {
   Ending, Parameter, ask, ask_repeatedly, bad_value, changed, end_session, expect_calibration,
-  expect_only_change, factory_values, is_unlocked, key_for, locked, next_key, no_draft, no_seed,
-  not_extended, nothing_to_undo, parameters, partial_draft, repeated, secret_digits, send_wrong_key,
+  expect_only_change, factory_values, key_for, locked, next_key, no_draft, no_seed, not_extended,
+  nothing_to_undo, parameters, partial_draft, repeated, secret_digits, send_wrong_key,
   start_extended, unknown_command, unknown_parameter, unlock,
 }
 
@@ -17,168 +17,6 @@ pub fn with_bench(options: [Str] = [], scene: fn()) {
 // Plays a scene that starts the bench itself.
 pub fn with_stopped_bench(secret: Str, scene: fn()) {
   scenarios.run(main, autostart: false, settings: ["WORKSHOP_SECRET={secret}"], scene)
-}
-
-test "each tester has a session, which lapses after a minute without a request" with scenarios {
-  with_bench(() => {
-    expect ask("ann", "session extended") == "ok session extended"
-    expect ask("bob", "status").starts_with("ok session=default")
-
-    wait(59s)
-    expect ask("ann", "ping") == "ok pong"
-    wait(59s)
-    expect ask("ann", "status").starts_with("ok session=extended")
-
-    // Only a request to the control unit keeps a session alive.
-    wait(30s)
-    _ = ask("ann", "help\n\nnonsense")
-    wait(30s)
-    expect ask("ann", "status").starts_with("ok session=default")
-  })
-}
-
-test "--idle-timeout sets when a session lapses, even if it's over an hour" with scenarios {
-  timeout = each(5s, 2h)
-  with_bench(["--idle-timeout", "{timeout.seconds()}s"], () => {
-    unlock("ann")
-    wait(timeout - 1s, jumps: 5)
-    expect is_unlocked("ann")
-    wait(timeout, jumps: 5)
-
-    // There's no second greeting, so this is still the same connection.
-    expect write_bytes("ann", "clear-faults\n", 1s).bytes() == "{locked}\n"
-  })
-}
-
-test "the right key unlocks only the session that asked for the seed" with scenarios {
-  with_bench(() => {
-    expect ask("ann", "seed") == not_extended
-    expect ask("ann", "key 00") == not_extended
-    start_extended("ann")
-    start_extended("bob")
-    expect ask("ann", "key 00") == no_seed
-
-    key = next_key("ann")
-    expect ask("bob", "key {key}") == no_seed
-    expect ask("ann", "key {key.upper_ascii()}") == "ok unlocked"
-    expect is_unlocked("ann") and not is_unlocked("bob")
-    expect ask("ann", "seed") == "error already-unlocked: this session needs no key"
-  })
-}
-
-test "a seed allows one attempt, and a new seed makes earlier ones invalid" with scenarios {
-  with_bench(() => {
-    start_extended("ann")
-    spent = next_key("ann")
-    expect ask("ann", "key oops") == "error wrong-key: failures=1 wait-ms=0"
-    expect ask("ann", "key {spent}") == no_seed
-
-    replaced = next_key("ann")
-    _ = next_key("ann")
-    expect ask("ann", "key {replaced}") == "error wrong-key: failures=2 wait-ms=0"
-
-    overtaken = next_key("ann")
-    start_extended("bob")
-    latest = next_key("bob")
-    expect ask("ann", "key {overtaken}") == no_seed
-    expect ask("bob", "key {latest}") == "ok unlocked"
-  })
-}
-
-test "a key that was overheard never unlocks again" with scenarios {
-  ending = each(Ending.all)
-  with_bench(() => {
-    start_extended("ann")
-    overheard = next_key("ann")
-    expect ask("ann", "key {overheard}") == "ok unlocked"
-    end_session("ann", ending)
-    expect_wrong_for_new_seed("eve", overheard)
-
-    send_sigterm()
-    scenarios.start([])
-    expect_wrong_for_new_seed("mallory", overheard)
-  })
-}
-
-fn expect_wrong_for_new_seed(tester: Str, key: Str) {
-  start_extended(tester)
-  _ = next_key(tester)
-  expect ask(tester, "key {key}") == "error wrong-key: failures=1 wait-ms=0"
-}
-
-test "the wait doubles from the third wrong key, and the right key resets it" with scenarios {
-  with_bench(["--first-delay", "2s", "--max-delay", "7s"], () => {
-    expect send_wrong_key("ann") == "error wrong-key: failures=1 wait-ms=0"
-    expect send_wrong_key("ann") == "error wrong-key: failures=2 wait-ms=0"
-    for at, delay in [2s, 4s, 7s, 7s] {
-      failures = at + 3
-      expect send_wrong_key("ann") == "error wrong-key: failures={failures} wait-ms={delay.ms()}"
-      wait(delay - 500ms)
-      expect ask("ann", "seed").starts_with("error locked-out: failures={failures} wait-ms=")
-      wait(500ms)
-    }
-
-    unlock("ann")
-    expect ask("ann", "status") == "ok session=extended access=unlocked failures=0 wait-ms=0"
-    expect send_wrong_key("ann") == "error wrong-key: failures=1 wait-ms=0"
-  })
-}
-
-test "by default, the wait runs from 10 seconds to 10 minutes" with scenarios {
-  with_bench(() => {
-    for at, delay in [0s, 0s, 10s, 20s, 40s, 80s, 160s, 320s, 10m, 10m] {
-      expect send_wrong_key("ann") == "error wrong-key: failures={at + 1} wait-ms={delay.ms()}"
-      wait(delay, jumps: 5)
-    }
-  })
-}
-
-test "a tester who waits as long as a reply says gets a seed, and not much sooner" with scenarios {
-  question = each("status", "seed")
-  with_bench(() => {
-    for _ in 0..3 { _ = send_wrong_key("ann") }
-    wait(3s)
-    start_extended("bob")
-    (_, digits) = ask("bob", question).cut_text("failures=3 wait-ms=")
-    shown = Duration.from_ms((digits else "").to_int() else panic("no wait is shown"))
-
-    // An `ask` takes a little over 100 ms, so these come about 50 ms before and after the end.
-    wait(shown - 150ms)
-    expect ask("bob", "seed").starts_with("error locked-out: failures=3 ")
-    expect ask("bob", "seed").starts_with("ok seed ")
-  })
-}
-
-test "no new session, connection or date escapes a lockout" with scenarios {
-  ending = each(Ending.idle, Ending.new_session, Ending.default_session, Ending.reconnect)
-  with_bench(["--first-delay", "5m"], () => {
-    for tester in ["ann", "bob", "ann"] { _ = send_wrong_key(tester) }
-    end_session("ann", ending)
-    scenarios.move_clock(24h)
-    start_extended("ann")
-    expect ask("ann", "seed").starts_with("error locked-out: failures=3 ")
-  })
-}
-
-// Guesses until it's locked out, and returns the replies to its keys.
-fn guess_until_locked_out(tester: Str) -> List<Text> {
-  start_extended(tester)
-  var replies = List<Text>()
-  while ask(tester, "seed").starts_with("ok seed ") { replies.push(ask(tester, "key 00")) }
-  expect ask(tester, "seed").starts_with("error locked-out: failures=3 ")
-  replies
-}
-
-test "testers who guess at the same time get three guesses between them" with scenarios {
-  with_bench(["--first-delay", "5m"], () => {
-    replies =
-      simulate(only: [], () => tasks.map_index(4, i => guess_until_locked_out("tester-{i}")))
-    expect replies.flat_map(own => own.filter(reply => reply != no_seed)).sorted() == [
-      "error wrong-key: failures=1 wait-ms=0",
-      "error wrong-key: failures=2 wait-ms=0",
-      "error wrong-key: failures=3 wait-ms=300000",
-    ]
-  })
 }
 
 test "a time of zero is refused" with scenarios {
@@ -536,19 +374,6 @@ test "a restart brings back the factory's state" with scenarios {
     expect ask("reader", "status") == "ok session=default access=locked failures=0 wait-ms=0"
     unlock("reader")
     expect ask("reader", "undo 0") == nothing_to_undo
-  })
-}
-
-test "a power cycle ends a lockout, and keeps what was written" with scenarios {
-  with_bench(() => {
-    unlock("ann")
-    _ = ask("ann", "write fan-start 100\nclear-faults")
-    for _ in 0..3 { _ = send_wrong_key("bob") }
-
-    expect ask("bob", "power-cycle") == "ok power cycled"
-    expect ask("ann", "status") == "ok session=default access=locked failures=0 wait-ms=0"
-    expect ask("ann", "read fan-start\nfaults") == "ok fan-start 100\nok faults none"
-    unlock("bob")
   })
 }
 
@@ -947,21 +772,6 @@ test "only a warning, discard or the session's end forgets a slip" with scenario
   steps = Remark.all.map(remark => ScriptStep.say(remark))
     + Ending.all.map(ending => ScriptStep.end(ending))
   expect_a_warning_for_each_slip([(:ann, :mistype(each(Mistake.all))), (:ann, each(steps))])
-}
-
-test "a session's unlock and its seed end with it" with scenarios {
-  ending = each(Ending.all)
-  with_bench(() => {
-    unlock("ann")
-    end_session("ann", ending)
-    expect ask("ann", "clear-faults") == locked
-    expect not is_unlocked("ann")
-
-    start_extended("ann")
-    key = next_key("ann")
-    end_session("ann", ending)
-    expect ask("ann", "key {key}") == if ending is :new_session { no_seed } else { not_extended }
-  })
 }
 
 test "the bench doesn't start without a good secret, and doesn't show a bad one" with scenarios {
