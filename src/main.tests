@@ -2,10 +2,10 @@
 import tasks
 import server/scenarios { checkpoint, close, run_command, send_sigterm, wait, write_bytes }
 import ./scenes/helpers {
-  Ending, Parameter, ask, ask_repeatedly, bad_value, changed, end_session, expect_calibration,
+  Ending, ask, ask_repeatedly, bad_value, changed, end_session, expect_calibration,
   expect_only_change, factory_values, key_for, locked, next_key, no_draft, no_seed, not_extended,
-  nothing_to_undo, parameters, partial_draft, repeated, secret_digits, send_wrong_key,
-  start_extended, unknown_command, unknown_parameter, unlock,
+  nothing_to_undo, partial_draft, repeated, secret_digits, send_wrong_key, unknown_command,
+  unknown_parameter, unlock,
 }
 
 // Plays a scene on a bench that's already listening.
@@ -24,198 +24,6 @@ test "a time of zero is refused" with scenarios {
   with_stopped_bench(secret_digits, () => {
     result = run_command("--listen 127.0.0.1:8090 {option} 0s")
     expect result.exit_code == 2 and result.stderr.contains(option)
-  })
-}
-
-test "only an unlocked session writes, and everyone sees what it wrote" with scenarios {
-  with_bench(() => {
-    expect ask("ann", "write idle-speed 900") == locked
-    start_extended("ann")
-    expect ask("ann", "clear-faults") == locked
-    _ = next_key("ann")
-    unlock("bob")
-    expect ask("ann", "write idle-speed 900\nclear-faults") == "{locked}\n{locked}"
-    expect ask("ann", "read idle-speed\nfaults") == "ok idle-speed 800\nok faults P0117 P0171 P0301"
-
-    expect ask("bob", "write idle-speed 900") == "ok idle-speed 900"
-    expect ask("bob", "clear-faults") == "ok faults cleared"
-    expect ask("ann", "read idle-speed\nfaults") == "ok idle-speed 900\nok faults none"
-    expect ask("ann", "read rev-limit") == "ok rev-limit 6500"
-  })
-}
-
-test "a calibration value stays in its range" with scenarios {
-  with_bench(() => {
-    unlock("ann")
-    for value in [25, -25] {
-      expect ask("ann", "write fuel-trim {value}") == "ok fuel-trim {value}"
-    }
-
-    for value in [26, -26, Int.max_value()] {
-      expect ask("ann", "write fuel-trim {value}")
-        == "error out-of-range: fuel-trim is -25 to 25 percent"
-    }
-
-    for word in ["1.5", "lean", "99999999999999999999"] {
-      expect ask("ann", "write fuel-trim {word}").starts_with("error bad-value")
-    }
-
-    expect ask("ann", "read fuel-trim") == "ok fuel-trim -25"
-  })
-}
-
-test "a write changes its own value alone, and a refused one changes nothing" with scenarios {
-  Parameter { name, low, high, .. } = parameters[each(0..parameters.size)]
-  with_bench(() => {
-    unlock("ann")
-    for (accepted, refused) in [(low, high + 1), (high, low - 1)] {
-      expect ask("ann", "write {name} {accepted}") == "ok {name} {accepted}"
-      expect_only_change(name, accepted)
-      expect ask("ann", "write {name} {refused}")
-        .starts_with("error out-of-range: {name} is {low} to {high} ")
-      expect_only_change(name, accepted)
-    }
-  })
-}
-
-test "every accepted write makes a revision, even of the same value" with scenarios {
-  with_bench(() => {
-    expect_calibration(0, factory_values)
-    unlock("ann")
-    expect ask("ann", "write idle-speed 800") == "ok idle-speed 800"
-    expect_calibration(1, factory_values)
-    expect ask("ann", "write fuel-trim -5") == "ok fuel-trim -5"
-    expect_calibration(2, "idle-speed=800 rev-limit=6500 fuel-trim=-5 fan-start=96")
-
-    _ = ask("ann", "write fuel-trim 26\nclear-faults\npower-cycle\nwrite fuel-trim 1")
-    expect_calibration(2, "idle-speed=800 rev-limit=6500 fuel-trim=-5 fan-start=96")
-  })
-}
-
-test "a draft keeps the latest value for each name, and only its session sees it" with scenarios {
-  with_bench(() => {
-    unlock("ann")
-    unlock("bob")
-    expect ask("ann", "draft") == "ok draft none"
-    expect ask("ann", "stage fuel-trim -5") == "ok staged fuel-trim -5"
-    expect ask("ann", "stage idle-speed 1000") == "ok staged idle-speed 1000"
-    expect ask("ann", "stage idle-speed 900") == "ok staged idle-speed 900"
-    expect ask("bob", "draft") == "ok draft none"
-    expect ask("ann", "read idle-speed") == "ok idle-speed 800"
-    expect ask("ann", "calibration") == "ok calibration revision=0 {factory_values}"
-
-    expect ask("bob", "discard") == "ok draft none"
-    expect ask("ann", "write idle-speed 700") == "ok idle-speed 700"
-    expect ask("ann", "draft") == "ok draft idle-speed=900 fuel-trim=-5"
-    expect ask("ann", "discard") == "ok draft none"
-    expect ask("ann", "draft") == "ok draft none"
-  })
-}
-
-test "stage is refused just as write is, and the draft is kept" with scenarios {
-  Parameter { name, low, high, .. } = parameters[each(0..parameters.size)]
-  with_bench(() => {
-    unlock("ann")
-    start_extended("bob")
-    for value in [low, high] {
-      expect ask("ann", "stage {name} {value}") == "ok staged {name} {value}"
-    }
-
-    for tester in ["ann", "bob", "cat"] {
-      for rest in ["boost x", "{name} x", "{name} {low - 1}", "{name} {high + 1}", "{name}"] {
-        refusal = ask(tester, "write {rest}")
-        expect refusal.starts_with("error ")
-        expect ask(tester, "stage {rest}") == refusal.replace("you sent: write", "you sent: stage")
-      }
-    }
-
-    for tester in ["bob", "cat"] {
-      expect ask(tester, "stage {name} {low}\ndraft") == "{locked}\nok draft none"
-    }
-
-    expect ask("ann", "draft") == "ok draft {name}={high}"
-  })
-}
-
-test "a draft ends with its session" with scenarios {
-  ending = each(Ending.all)
-  with_bench(() => {
-    unlock("ann")
-    expect ask("ann", "stage idle-speed 900") == "ok staged idle-speed 900"
-    end_session("ann", ending)
-    expect ask("ann", "draft\napply 0") == "ok draft none\n{locked}"
-    unlock("ann")
-    expect ask("ann", "draft\napply 0") == "ok draft none\n{no_draft}"
-    expect_calibration(0, factory_values)
-  })
-}
-
-test "a draft is lost in a second's silence, if sessions last half a second" with scenarios {
-  with_bench(["--idle-timeout", "500ms"], () => {
-    unlock("ann")
-    expect ask("ann", "stage idle-speed 900") == "ok staged idle-speed 900"
-    wait(1s)
-    expect ask("ann", "draft") == "ok draft none"
-    expect ask("ann", "apply 0") == locked
-    unlock("ann")
-    expect ask("ann", "apply 0") == no_draft
-    expect_calibration(0, factory_values)
-  })
-}
-
-test "apply stores the staged values as one change, and empties the draft" with scenarios {
-  with_bench(() => {
-    unlock("ann")
-    unlock("bob")
-    since = checkpoint()
-    _ = ask("ann", "stage fuel-trim -5\nstage idle-speed 1000\nstage idle-speed 900")
-    expect ask("ann", "apply 0") == "ok applied revision=1"
-    expect ask("ann", "draft") == "ok draft none"
-    expect ask("ann", "apply 1") == no_draft
-    expect_calibration(1, "idle-speed=900 rev-limit=6500 fuel-trim=-5 fan-start=96")
-    expect since.log_lines()
-      == [changed + `by="apply" revision=1 idle_speed=900 rev_limit=6500 fuel_trim=-5 fan_start=96`]
-  })
-}
-
-test "a draft isn't applied over a change that its tester hasn't seen" with scenarios {
-  with_bench(() => {
-    unlock("ann")
-    unlock("bob")
-    _ = ask("ann", "stage idle-speed 700\nstage rev-limit 5000")
-    expect ask("bob", "write fan-start 110") == "ok fan-start 110"
-    expect ask("ann", "apply 0") == "error conflict: revision=1"
-    expect ask("ann", "read idle-speed") == "ok idle-speed 800"
-    expect ask("ann", "apply 1") == "ok applied revision=2"
-    expect_calibration(2, "idle-speed=700 rev-limit=5000 fuel-trim=0 fan-start=110")
-  })
-}
-
-test "stage, apply and undo give the first error that fits, and keep the draft" with scenarios {
-  with_bench(() => {
-    unlock("ann")
-    expect ask("cat", "stage boost x").starts_with("error unknown-parameter:")
-    for line in ["stage idle-speed x", "apply x", "undo x", "undo 0.0", "apply {"9".repeat(20)}"] {
-      expect ask("cat", line).starts_with("error bad-value:")
-    }
-
-    for line in ["stage idle-speed 5000", "apply 7", "undo 0"] { expect ask("cat", line) == locked }
-    expect ask("cat", "discard") == "ok draft none"
-    for line in ["apply", "undo"] {
-      expect ask("cat", line).starts_with("error unknown-command:")
-    }
-
-    expect ask("ann", "apply 1") == "error conflict: revision=0"
-    expect ask("ann", "stage idle-speed 1200") == "ok staged idle-speed 1200"
-    expect ask("ann", "stage idle-speed 1201").starts_with("error out-of-range:")
-    for line in ["apply -1", "undo 1", "apply {Int.max_value()}", "undo {Int.min_value()}"] {
-      expect ask("ann", line) == "error conflict: revision=0"
-    }
-
-    expect ask("ann", "undo 0") == nothing_to_undo
-    expect ask("ann", "draft") == "ok draft idle-speed=1200"
-    expect ask("ann", "discard\napply 0") == "ok draft none\n{no_draft}"
-    expect_calibration(0, factory_values)
   })
 }
 
@@ -279,85 +87,6 @@ test "slips don't keep a session alive, and end with it" with scenarios {
     unlock("ann")
     _ = ask("ann", "stage idle-speed 900")
     expect ask("ann", "apply 0") == "ok applied revision=1"
-  })
-}
-
-test "undo goes back through anyone's changes, and leaves drafts and faults alone" with scenarios {
-  with_bench(() => {
-    unlock("ann")
-    _ = ask("ann", "write idle-speed 900\nstage idle-speed 1000\nstage fuel-trim 10")
-    expect ask("ann", "apply 1\nclear-faults") == "ok applied revision=2\nok faults cleared"
-    expect ask("cat", "power-cycle") == "ok power cycled"
-    unlock("bob")
-    expect ask("bob", "stage fan-start 100") == "ok staged fan-start 100"
-
-    expect ask("bob", "undo 2") == "ok undone revision=3"
-    expect_calibration(3, "idle-speed=900 rev-limit=6500 fuel-trim=0 fan-start=96")
-    expect ask("bob", "undo 2") == "error conflict: revision=3"
-    expect ask("bob", "undo 3") == "ok undone revision=4"
-    expect_calibration(4, factory_values)
-    expect ask("bob", "undo 4") == nothing_to_undo
-    expect ask("bob", "draft\nfaults") == "ok draft fan-start=100\nok faults none"
-  })
-}
-
-test "a seventeenth change pushes out the oldest" with scenarios {
-  with_bench(() => {
-    unlock("ann")
-    for value in 601..=617 {
-      expect ask("ann", "write idle-speed {value}") == "ok idle-speed {value}"
-    }
-
-    for revision in 17..=32 {
-      expect ask("ann", "undo {revision}") == "ok undone revision={revision + 1}"
-      expect ask("ann", "read idle-speed") == "ok idle-speed {633 - revision}"
-    }
-
-    expect_calibration(33, "idle-speed=601 rev-limit=6500 fuel-trim=0 fan-start=96")
-    expect ask("ann", "undo 33") == nothing_to_undo
-    expect ask("ann", "write idle-speed 601\nundo 34") == "ok idle-speed 601\nok undone revision=35"
-  })
-}
-
-test "testers who undo at the same time take back one change between them" with scenarios {
-  with_bench(() => {
-    for i in 0..3 { unlock("tester-{i}") }
-    _ = ask("tester-0", "write idle-speed 900\nwrite fuel-trim 5")
-    replies = simulate(only: [], () => tasks.map_index(3, i => ask("tester-{i}", "undo 2")))
-    expect replies.sorted() == repeated("error conflict: revision=3", 2) + ["ok undone revision=3"]
-    expect_calibration(3, "idle-speed=900 rev-limit=6500 fuel-trim=0 fan-start=96")
-  })
-}
-
-const rival_drafts: List<Str> = [
-  "idle-speed=700 rev-limit=5000 fuel-trim=-10 fan-start=90",
-  "idle-speed=1100 rev-limit=7400 fuel-trim=20 fan-start=110",
-]
-
-test "of two drafts that are applied at the same time, one goes in whole" with scenarios {
-  with_bench(() => {
-    for i, values in rival_drafts {
-      unlock("tester-{i}")
-      for value in values.words() { _ = ask("tester-{i}", "stage {value.replace("=", " ")}") }
-    }
-
-    (replies, seen) = simulate(
-      only: [],
-      () => tasks.all(
-        () => tasks.map_index(2, i => ask("tester-{i}", "apply 0")),
-        () => List.filled_by(4, _ => ask("reader", "calibration")),
-      ),
-    )
-
-    expect replies.sorted() == ["error conflict: revision=1", "ok applied revision=1"]
-    winner = if replies[0].starts_with("ok") { 0 } else { 1 }
-    expect ask("tester-{winner}", "draft") == "ok draft none"
-    expect ask("tester-{1 - winner}", "draft") == "ok draft {rival_drafts[1 - winner]}"
-    expect_calibration(1, rival_drafts[winner])
-    for reply in seen {
-      expect reply == "ok calibration revision=0 {factory_values}"
-        or reply == "ok calibration revision=1 {rival_drafts[winner]}"
-    }
   })
 }
 

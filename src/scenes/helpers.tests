@@ -81,9 +81,9 @@ pub type Ending =
   | own_power_cycle
   | other_power_cycle
 
-pub fn end_session(tester: Str, ending: Ending) {
+pub fn end_session(tester: Str, ending: Ending, idle_timeout: Duration = 60s) {
   match ending {
-    :idle => wait(60s)
+    :idle => wait(idle_timeout)
     :new_session => start_extended(tester)
     :default_session => expect ask(tester, "session default") == "ok session default"
     :reconnect => close(tester)
