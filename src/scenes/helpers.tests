@@ -116,3 +116,8 @@ pub fn expect_only_change(name: Str, value: Int) {
 
   expect ask("reader", "faults") == "ok faults P0117 P0171 P0301"
 }
+
+// The log's lines, cut off before a tester's address and what follows it.
+pub fn messages(since: scenarios.Checkpoint) -> List<Text> {
+  since.log_lines().map(line => "{line.cut_text(" tester=").0}")
+}
