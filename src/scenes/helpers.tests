@@ -1,5 +1,5 @@
-// What the scenes share. A scene runs the real main on a simulated network and clock, and plays
-// its testers. Each tester is a name, and has a connection of its own.
+// What the scenes share, apart from main.tests' ways to run the bench. Each tester is a name, and
+// has a connection of its own.
 import codec
 import siphash
 import server/scenarios { close, wait, write_bytes }
@@ -115,9 +115,4 @@ pub fn expect_only_change(name: Str, value: Int) {
   }
 
   expect ask("reader", "faults") == "ok faults P0117 P0171 P0301"
-}
-
-// The log's lines, cut off before a tester's address and what follows it.
-pub fn messages(since: scenarios.Checkpoint) -> List<Text> {
-  since.log_lines().map(line => "{line.cut_text(" tester=").0}")
 }

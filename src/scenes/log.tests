@@ -3,11 +3,17 @@ import tasks
 import server/scenarios { checkpoint, send_sigterm, wait, write_bytes }
 import ../main { with_bench }
 import ./helpers {
-  ask, ask_repeatedly, changed, messages, no_seed, not_extended, repeated, send_wrong_key, unlock,
+  ask, ask_repeatedly, changed, no_seed, not_extended, repeated, send_wrong_key, unlock,
 }
+import ./steps { Exchange, Step, Steps, Tester, take_step }
 
 const key_refused = `warn: key refused tester="127.0.0.1" reason="not_extended"`
 const power_cycled = `info: power cycled tester="127.0.0.1"`
+
+// The log's lines, cut off before a tester's address and what follows it.
+fn messages(since: scenarios.Checkpoint) -> List<Text> {
+  since.log_lines().map(line => "{line.cut_text(" tester=").0}")
+}
 
 test "unlock attempts, lockouts and power cycles are logged" with scenarios {
   with_bench(() => {
@@ -180,5 +186,61 @@ test "testers who are refused at the same time share the ten and the count" with
     expect ask("ann", "power-cycle") == "ok power cycled"
     expect since.log_lines()
       == repeated(key_refused, 10) + ["warn: refusals not logged count=14", power_cycled]
+  })
+}
+
+// What the log should hold, worked out from the testers' side of the conversation alone.
+type ExpectedLog { lines: List<Text> = [], refusals: List<Text> = [] }
+
+// Ends the stretch since the last event.
+fn ExpectedLog.settle(edit self) {
+  @lines.extend(@refusals.first_items(10))
+  if @refusals.size > 10 {
+    @lines.push("warn: refusals not logged count={@refusals.size - 10}")
+  }
+
+  @refusals.clear()
+}
+
+fn ExpectedLog.add_event(edit self, line: Str) {
+  @settle()
+  @lines.push(line)
+}
+
+fn ExpectedLog.note(edit self, exchange: Exchange) {
+  Exchange { line, reply } = exchange
+  if reply == "ok unlocked" {
+    @add_event("info: unlocked")
+  } else if reply == "ok power cycled" {
+    @add_event("info: power cycled")
+  } else if reply == "ok faults cleared" {
+    @add_event("info: faults cleared")
+  } else if reply.starts_with("ok ") and line.cut(' ').0 is "write" | "apply" | "undo" {
+    @add_event("info: calibration changed")
+  } else if reply.starts_with("error wrong-key:") {
+    @add_event("warn: wrong key")
+    if not reply.ends_with("wait-ms=0") { @lines.push("warn: lockout started") }
+  } else if reply.starts_with("error locked-out:") {
+    @refusals.push("warn: seed refused in lockout")
+  } else if line.starts_with("key ") {
+    @refusals.push("warn: key refused")
+  }
+}
+
+fn ExpectedLog.follow(edit self, tester: Tester, step: Step) {
+  for exchange in take_step(tester, step) { @note(exchange) }
+  if step is :end(:own_power_cycle | :other_power_cycle) { @add_event("info: power cycled") }
+}
+
+test "whatever testers do, the log has each event, ten refusals and a count" (steps: Steps)
+    with scenarios {
+  with_bench(() => {
+    since = checkpoint()
+    var expected = ExpectedLog {}
+    for (tester, step) in steps { expected.follow(tester, step) }
+
+    send_sigterm()
+    expected.settle()
+    expect messages(since) == expected.lines
   })
 }
