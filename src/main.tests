@@ -26,6 +26,13 @@ test "the bench doesn't start without a good secret, and doesn't show a bad one"
   })
 }
 
+test "the secret may be given in upper case" with scenarios {
+  with_stopped_bench(secret_digits.upper_ascii(), () => {
+    scenarios.start(["--listen", "127.0.0.1:8090"])
+    unlock("ann")
+  })
+}
+
 test "a time of zero is refused" with scenarios {
   option = each("--idle-timeout", "--first-delay", "--max-delay")
   with_stopped_bench(secret_digits, () => {

@@ -58,9 +58,9 @@ fn check_seeds_differ(edit testers: [Connection]) {
   }
 }
 
-fn start_bench(
+fn launch_bench(
   port: net.Port,
-  log: exec.Stdio = :inherit,
+  log: exec.Stdio,
   take limits: List<exec.ResourceLimit> = [],
 ) -> exec.Child {
   program = Env.get("PROGRAM") else panic("PROGRAM isn't set")
@@ -69,7 +69,17 @@ fn start_bench(
   secret = exec.Variable { name: "WORKSHOP_SECRET", value: codec.hex(secret_bytes) }
   start = exec.Start { env: [secret], output: :pipe, error: log, limits }
   :started(server) = exec.start(command, start) else panic("the server didn't start")
-  if Exec.stream(server, :output)?.next() is none { panic("the server didn't start") }
+  server
+}
+
+// Launches a bench, and waits until it says that it's listening.
+fn start_bench(
+  port: net.Port,
+  log: exec.Stdio = :inherit,
+  take limits: List<exec.ResourceLimit> = [],
+) -> exec.Child {
+  server = launch_bench(port, log, limits)
+  if Exec.stream(server, :output)?.next() is none { panic("the server isn't listening") }
   server
 }
 
@@ -243,6 +253,21 @@ fn check_full_bench(port: net.Port) {
   stop_bench(server)
 }
 
+fn check_port_in_use(port: net.Port) {
+  server = start_bench(port)
+  second = launch_bench(port, log: :pipe)
+  if Exec.stream(second, :output)?.next() is not none {
+    panic("a second bench said it's listening")
+  }
+
+  if exec.wait_for_end(second) is not :exited(1) { panic("a second bench didn't exit with 1") }
+
+  socket = net.connect("127.0.0.1", port)
+  var tester = greeted_tester(socket)
+  exchange(edit tester, "ping", "ok pong")
+  stop_bench(server)
+}
+
 fn log_of(server: exec.Child) -> Connection {
   listener.wrap_outgoing(Exec.stream(server, :error) else panic("the log isn't a pipe"), 30s)
 }
@@ -252,6 +277,7 @@ fn main() {
   check_many_testers(port)
   check_rival_drafts(port)
   check_full_bench(port)
+  check_port_in_use(port)
   check_events_survive_flood(port)
   check_log_is_whole_if_read(port)
   check_count_logged_at(:term, :exited(0), port)

@@ -37,6 +37,7 @@ test "case, spacing, blank lines and typing mistakes are forgiven" with scenario
     expect ask("ann", "read boost") == "{unknown_parameter}read boost"
     expect write_bytes("ann", [0xff, 0, '\n'], 1s).bytes().starts_with("error unknown-command")
     expect ask("ann", "\n  READ \t Rev-Limit \r") == "ok rev-limit 6500"
+    expect ask("ann", "read\u{c}idle-speed") == "ok idle-speed 800"
   })
 }
 
@@ -69,6 +70,17 @@ test "a web page can't send commands" with scenarios {
     post = "POST {path} HTTP/1.1\r\nHost: bench\r\nContent-Length: 13\r\n\r\n\npower-cycle\n"
     expect write_bytes("browser", post, 1s).is_closed()
     expect is_unlocked("ann")
+  })
+}
+
+test "a line that looks like HTTP closes the connection only if it's the first" with scenarios {
+  with_bench(() => {
+    expect write_bytes("ann", "", 1s).bytes() == greeting
+    reply = write_bytes("ann", "# see HTTP/1.1\nping\n", 1s)
+    expect reply.bytes().is_empty() and reply.is_closed()
+
+    expect ask("bob", "ping") == "ok pong"
+    expect ask("bob", "# see HTTP/1.1") == "{unknown_command}# see HTTP/1.1"
   })
 }
 
@@ -158,5 +170,11 @@ test "a last line gets the error just if it would have got a reply" with scenari
       is_blank = piped(concat([line, "\n"])).is_empty()
       expect piped(line) == if is_blank { "" } else { unfinished_line }
     }
+  })
+}
+
+test "a last line that's too long gets only that error" with scenarios {
+  with_bench(() => {
+    expect piped("x".repeat(2_000)) == "error line-too-long: a line may have 1024 bytes\n"
   })
 }

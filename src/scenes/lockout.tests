@@ -2,7 +2,9 @@
 import tasks
 import server/scenarios { wait }
 import ../main { with_bench }
-import ./helpers { Ending, ask, end_session, no_seed, send_wrong_key, start_extended, unlock }
+import ./helpers {
+  Ending, ask, end_session, no_seed, repeated, send_wrong_key, start_extended, unlock,
+}
 
 test "the wait doubles from the third wrong key, and the right key resets it" with scenarios {
   with_bench(["--first-delay", "2s", "--max-delay", "7s"], () => {
@@ -55,6 +57,21 @@ test "no new session, connection or date escapes a lockout" with scenarios {
     scenarios.move_clock(24h)
     start_extended("ann")
     expect ask("ann", "seed").starts_with("error locked-out: failures=3 ")
+  })
+}
+
+test "a lockout under a low ceiling leaves an unlocked session as it is" with scenarios {
+  with_bench(["--first-delay", "10m", "--max-delay", "1m"], () => {
+    unlock("ann")
+    start_extended("cat")
+    replies = ask("cat", repeated("seed\nkey x", 3).join("\n"))
+    expect replies.lines().last() == "error wrong-key: failures=3 wait-ms=60000"
+
+    expect ask("ann", "write idle-speed 900") == "ok idle-speed 900"
+    expect ask("ann", "status")
+      .starts_with("ok session=extended access=unlocked failures=3 wait-ms=")
+    start_extended("ann")
+    expect ask("ann", "seed").starts_with("error locked-out: failures=3 wait-ms=")
   })
 }
 

@@ -61,6 +61,20 @@ test "a seed that's refused partway through a wait is logged with what's left" w
   })
 }
 
+test "an unlocked session's key is logged as refused, and its seed isn't" with scenarios {
+  with_bench(() => {
+    unlock("ann")
+    since = checkpoint()
+    expect ask("cat", "seed") == not_extended
+    for line in ["seed", "key x"] {
+      expect ask("ann", line).starts_with("error already-unlocked:")
+    }
+
+    expect ask("ann", "status") == "ok session=extended access=unlocked failures=0 wait-ms=0"
+    expect since.log_lines() == [`warn: key refused tester="127.0.0.1" reason="already_unlocked"`]
+  })
+}
+
 test "changes that are made at the same time are logged in their order" with scenarios {
   with_bench(() => {
     for i in 0..3 { unlock("tester-{i}") }
@@ -75,6 +89,24 @@ test "changes that are made at the same time are logged in their order" with sce
     for at, line in since.log_lines() {
       expect line.starts_with(changed + `by="write" ` + "revision={at + 1} ")
     }
+  })
+}
+
+test "an apply, an undo or a clearing that alters nothing is still logged" with scenarios {
+  with_bench(() => {
+    unlock("ann")
+    since = checkpoint()
+    expect ask("ann", "stage idle-speed 800") == "ok staged idle-speed 800"
+    expect ask("ann", "apply 0") == "ok applied revision=1"
+    ask_repeatedly("ann", "clear-faults", 2, "ok faults cleared")
+    expect ask("ann", "undo 1") == "ok undone revision=2"
+    expect ask("ann", "faults") == "ok faults none"
+    expect since.log_lines() == [
+      changed + `by="apply" revision=1 idle_speed=800 rev_limit=6500 fuel_trim=0 fan_start=96`,
+      `info: faults cleared tester="127.0.0.1"`,
+      `info: faults cleared tester="127.0.0.1"`,
+      changed + `by="undo" revision=2 idle_speed=800 rev_limit=6500 fuel_trim=0 fan_start=96`,
+    ]
   })
 }
 

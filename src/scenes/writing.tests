@@ -44,6 +44,21 @@ test "a calibration value stays in its range" with scenarios {
   })
 }
 
+test "a number may have a sign and leading zeros, but no other notation" with scenarios {
+  with_bench(() => {
+    unlock("ann")
+    expect ask("ann", "write idle-speed +0900") == "ok idle-speed 900"
+    expect ask("ann", "stage fuel-trim -0") == "ok staged fuel-trim 0"
+    expect ask("ann", "apply +01") == "ok applied revision=2"
+    for word in ["1_000", "0x384", "9e2"] {
+      expect ask("ann", "write idle-speed {word}").starts_with("error bad-value:")
+    }
+
+    expect ask("ann", "undo 9223372036854775808").starts_with("error bad-value:")
+    expect_calibration(2, "idle-speed=900 rev-limit=6500 fuel-trim=0 fan-start=96")
+  })
+}
+
 test "a write changes its own value alone, and a refused one changes nothing" with scenarios {
   Parameter { name, low, high, .. } = parameters[each(0..parameters.size)]
   with_bench(() => {
