@@ -55,6 +55,10 @@ pub fn Ecu.new(take gate: Gate) -> Ecu { Ecu { gate, memory: Memory.new() } }
 // claims here cover every command, including any that's added later. The secret is passed in,
 // because its seal keeps it out of the shared state. It can't log or send, so all that it lets out
 // is its reply and the state, which secrecy.stet covers.
+//
+// The claims are grouped by subject, with the exact rules first. A safeguard follows from those,
+// and is kept because it names the harm in other words. If a rule and the code are ever changed to
+// the same wrong thing, the safeguard still fails.
 pub fn Ecu.handle(
   edit self,
   edit session: Session,
@@ -62,12 +66,15 @@ pub fn Ecu.handle(
   secret: Secret,
   now: MonotonicTime,
 ) -> Reply uses Random.bytes {
-  // How things really stood when the request arrived.
+  // How things really stood when the request arrived. After too long idle, or anyone's power cycle,
+  // that's the default session with no draft.
   spec before = old @gate
   spec is_idle = now - (old session).last_heard >= before.idle_timeout
   spec has_lapsed = is_idle or (old session).power_cycles != before.power_cycles
   spec stage = if has_lapsed { Stage.default } else { (old session).stage }
   spec draft = if has_lapsed { Draft.new() } else { (old session).draft }
+
+  // What the request amounts to.
   spec holds_open_seed = stage == :challenged(before.seeds_granted) and before.open_seed is not none
   spec is_attempt = request is :key(_) and holds_open_seed
   spec is_right_key = holds_open_seed
@@ -77,6 +84,9 @@ pub fn Ecu.handle(
   spec is_wrong_key = is_attempt and not is_right_key
   spec needs_seed = request is :seed and stage is :locked | :challenged(_)
   spec is_seed_due = needs_seed and before.is_wait_over(now)
+  spec is_change = result is :write(:calibrated(_, _) | :applied(_) | :undone(_))
+
+  // ---- Sessions ----
 
   // Where each request leaves the session. A new session has no seed and no unlock.
   claim session.stage == match request {
@@ -88,22 +98,54 @@ pub fn Ecu.handle(
     else => stage
   }
 
-  // Nobody gets into the extended session without asking, or is put out of it without a cause.
-  claim if stage is :default and request is not :start_session(:extended) {
-    session.stage is :default
-  }
+  // Every request keeps its session alive, and only `power-cycle` makes the others lapse.
+  claim session.last_heard == now and session.power_cycles == before.power_cycles
+  claim @gate.power_cycles == before.power_cycles + if request is :power_cycle { 1 } else { 0 }
 
-  claim if stage is not :default and request is not :start_session(:default) | :power_cycle {
-    session.stage is not :default
-  }
+  // No request changes the timeout or the delays.
+  claim @gate.idle_timeout == before.idle_timeout and @gate.policy == before.policy
 
-  // A reply says what really happened to the session, or what really stood in its way.
+  // A reply says what really happened to the session.
   claim every kind: SessionKind {
     (result is :session_started(shown) and shown == kind)
       == (request is :start_session(asked) and asked == kind)
   }
 
   claim (result is :power_cycled) == (request is :power_cycle)
+  claim if request is :status { result is :status(shown) and shown.stage == stage }
+
+  // Safeguard: a session that has lapsed doesn't carry on where it left off.
+  claim if has_lapsed and request is not :start_session(:extended) { session.stage is :default }
+
+  // ---- Seeds and keys ----
+
+  // A locked extended session gets a seed as soon as the wait is over, and no sooner.
+  claim (result is :seed(:granted(_))) == is_seed_due
+  claim (result is :seed(:locked_out(_))) == (needs_seed and not is_seed_due)
+
+  // A new seed replaces the open one, and an attempt uses it up. Nothing else opens a seed, or
+  // gives a session a seed's number.
+  claim if result is :seed(:granted(granted)) {
+    @gate.seeds_granted == before.seeds_granted + 1
+      and @gate.open_seed == granted
+      and session.stage == :challenged(@gate.seeds_granted)
+  } else {
+    @gate.seeds_granted == before.seeds_granted
+      and @gate.open_seed
+        == (if is_attempt or request is :power_cycle { none } else { before.open_seed })
+      and (session.stage is not :challenged(_) or session.stage == stage)
+  }
+
+  // A key that was overheard is no use later, since each seed is drawn afresh for its request.
+  claim if result is :seed(:granted(granted)) {
+    last Random.bytes(16) returned drawn and granted.digits == codec.hex(drawn)
+  }
+
+  // An attempt is told whether its key was right.
+  claim (result is :key(:unlocked)) == is_right_key
+  claim (result is :key(:wrong(_))) == is_wrong_key
+
+  // Any other `seed` or `key` is told what really stood in its way.
   claim (result is :seed(_)) == (request is :seed) and (result is :key(_)) == (request is :key(_))
   claim if result is :seed(:refused(refusal)) | :key(:refused(refusal)) {
     match refusal {
@@ -113,15 +155,53 @@ pub fn Ecu.handle(
     }
   }
 
-  // After too long idle, or anyone's power cycle, a tester is back in the default session.
-  claim if has_lapsed and request is not :start_session(:extended) { session.stage is :default }
-  claim if request is :power_cycle { session.stage is :default }
-  claim session.last_heard == now and session.power_cycles == before.power_cycles
-  claim @gate.power_cycles == before.power_cycles + if request is :power_cycle { 1 } else { 0 }
-  claim @gate.idle_timeout == before.idle_timeout and @gate.policy == before.policy
-  claim if request is :status { result is :status(shown) and shown.stage == stage }
+  // Safeguard: the right key for the session's own seed unlocks it, and nothing else does.
+  claim (session.stage is :unlocked)
+    == (is_right_key or (stage is :unlocked and request is not :start_session(_) | :power_cycle))
 
-  // A write is carried out in an unlocked session, and no other. Nothing else changes the memory.
+  // ---- The lockout ----
+
+  // Every wrong key is counted and starts the wait afresh. Only the right key or a power cycle
+  // resets the count.
+  claim @gate.failures
+    == if is_right_key or request is :power_cycle {
+      0
+    } else if is_wrong_key {
+      before.failures + 1
+    } else {
+      before.failures
+    }
+
+  claim @gate.last_failure == if is_wrong_key { now } else { before.last_failure }
+
+  // A reply shows the count and the wait that are in force once its request has been handled.
+  claim if result.shown_penalty() is some(shown) {
+    shown.failures == @gate.failures
+      and shown.wait
+        == max(doubled_delay(@gate.policy, @gate.failures) - (now - @gate.last_failure), 0s)
+  }
+
+  // Safeguard: nobody who waits as long as they were told is too early, or could have had a seed
+  // sooner.
+  claim if result.shown_penalty() is some(shown) and now >= before.last_failure {
+    every later: MonotonicTime {
+      if later >= now { @gate.is_wait_over(later) == (later - now >= shown.wait) }
+    }
+  }
+
+  // Safeguard: nobody is shut out for longer than the ceiling, or for a first or second wrong key.
+  claim if result is :seed(:locked_out(_)) and now >= before.last_failure {
+    now - before.last_failure < before.policy.ceiling and before.failures >= 3
+  }
+
+  // ---- What's stored ----
+
+  // Anyone, at any stage, reads what's stored.
+  claim if request is :read(parameter) { result == :value(parameter, @memory.value(parameter)) }
+  claim if request is :calibration { result == :calibration(@memory.snapshot()) }
+  claim if request is :faults { result is :faults(codes) and codes == @memory.faults }
+
+  // A write is carried out in an unlocked session, and no other.
   claim if request is :write(write) {
     if stage is :unlocked {
       result is :write(answer) and is_carried_out(write, draft, old @memory, @memory, answer)
@@ -130,35 +210,26 @@ pub fn Ecu.handle(
     }
   }
 
+  // No other request gets a write's reply, and only a `stage` can get `locked` as well.
   claim if result is :write(_) { request is :write(_) }
   claim (result is :locked) == (request is :write(_) | :stage(_, _) and stage is not :unlocked)
-  claim identical(@memory, old @memory) or (request is :write(_) and stage is :unlocked)
 
-  // Nothing changes behind a tester's back: only a reply that reports a write comes with one.
+  // The memory only changes for an unlocked session, with a reply that says so.
   claim identical(@memory, old @memory)
-    or result is :write(:calibrated(_, _) | :applied(_) | :undone(_) | :faults_cleared)
+    or (stage is :unlocked and (is_change or result is :write(:faults_cleared)))
 
-  // The revision counts the changes, so a tester who finds it unmoved has missed none.
-  spec is_change = result is :write(:calibrated(_, _) | :applied(_) | :undone(_))
+  // Safeguard: a tester who finds the revision unmoved has missed no change.
   claim @memory.revision == (old @memory).revision + if is_change { 1 } else { 0 }
   claim if @memory.revision == (old @memory).revision {
     @memory.calibration == (old @memory).calibration and @memory.past == (old @memory).past
   }
 
-  // Nobody applies or undoes over a change that they haven't seen.
+  // Safeguard: nobody applies or undoes over a change that they haven't seen.
   claim if request is :write(:apply(seen) | :undo(seen)) and seen != (old @memory).revision {
     identical(@memory, old @memory) and session.draft == draft
   }
 
-  // A draft is never split: all of it is live, or all of it is still staged and nothing has
-  // changed.
-  claim if request is :write(:apply(_)) {
-    (every parameter: Parameter {
-      if draft.value(parameter) is some(value) { @memory.value(parameter) == value }
-    })
-      or (identical(@memory, old @memory)
-        and every parameter: Parameter { session.draft.value(parameter) == draft.value(parameter) })
-  }
+  // ---- Drafts ----
 
   // An unlocked session stages a value that's in its range, and no other.
   claim if request is :stage(parameter, value) and stage is :unlocked {
@@ -181,6 +252,21 @@ pub fn Ecu.handle(
 
   claim if request is :draft | :discard { result == :draft(session.draft) }
 
+  // Safeguard: a draft is never split. All of it is live, or all of it is still staged and nothing
+  // has changed.
+  claim if request is :write(:apply(_)) {
+    (every parameter: Parameter {
+      if draft.value(parameter) is some(value) { @memory.value(parameter) == value }
+    })
+      or (identical(@memory, old @memory)
+        and every parameter: Parameter { session.draft.value(parameter) == draft.value(parameter) })
+  }
+
+  // Safeguard: no draft outlives its session, and nobody unlocks to find values already staged.
+  claim if has_lapsed or result is :key(:unlocked) { session.draft.is_empty() }
+
+  // ---- Slips ----
+
   // A `stage` that's out of range is a slip. Only a warning, `discard` or the session's end forgets
   // one.
   claim session.draft.has_slip == match request {
@@ -189,75 +275,10 @@ pub fn Ecu.handle(
     else => draft.has_slip and result is not :write(:partial_draft)
   }
 
-  // Nobody's draft goes live with a refused line that they haven't been warned of.
+  // Safeguard: nobody's draft goes live with a refused line that they haven't been warned of.
   claim if result is :write(:applied(_)) { not draft.has_slip }
 
-  // No draft outlives its session, and nobody unlocks to find values that are already staged.
-  claim if has_lapsed or result is :key(:unlocked) { session.draft.is_empty() }
-
-  // Anyone, at any stage, reads what's stored.
-  claim if request is :read(parameter) { result == :value(parameter, @memory.value(parameter)) }
-  claim if request is :calibration { result == :calibration(@memory.snapshot()) }
-  claim if request is :faults { result is :faults(codes) and codes == @memory.faults }
-
-  // The right key for the session's own seed unlocks it, and nothing else does.
-  claim (result is :key(:unlocked)) == is_right_key
-  claim (result is :key(:wrong(_))) == is_wrong_key
-  claim (session.stage is :unlocked)
-    == (is_right_key or (stage is :unlocked and request is not :start_session(_) | :power_cycle))
-
-  // A new seed replaces the open one, and an attempt uses it up. Nothing else opens a seed, or
-  // gives a session a seed's number.
-  claim if result is :seed(:granted(granted)) {
-    @gate.seeds_granted == before.seeds_granted + 1
-      and @gate.open_seed == granted
-      and session.stage == :challenged(@gate.seeds_granted)
-  } else {
-    @gate.seeds_granted == before.seeds_granted
-      and @gate.open_seed
-        == (if is_attempt or request is :power_cycle { none } else { before.open_seed })
-      and (session.stage is not :challenged(_) or session.stage == stage)
-  }
-
-  // A key that was overheard is no use later, since each seed is drawn afresh for its request.
-  claim if result is :seed(:granted(granted)) {
-    last Random.bytes(16) returned drawn and granted.digits == codec.hex(drawn)
-  }
-
-  // Every wrong key is counted, and only the right key or a power cycle resets the count.
-  claim @gate.failures
-    == if is_right_key or request is :power_cycle {
-      0
-    } else if is_wrong_key {
-      before.failures + 1
-    } else {
-      before.failures
-    }
-
-  claim @gate.last_failure == if is_wrong_key { now } else { before.last_failure }
-
-  // A locked extended session gets a seed as soon as the wait is over, and no sooner.
-  claim (result is :seed(:granted(_))) == is_seed_due
-  claim (result is :seed(:locked_out(_))) == (needs_seed and not is_seed_due)
-
-  // A reply shows the count and the wait that are in force once its request has been handled.
-  claim if result.shown_penalty() is some(shown) {
-    shown.failures == @gate.failures
-      and shown.wait
-        == max(doubled_delay(@gate.policy, @gate.failures) - (now - @gate.last_failure), 0s)
-  }
-
-  // Nobody who waits as long as they were told is too early, or could have had a seed sooner.
-  claim if result.shown_penalty() is some(shown) and now >= before.last_failure {
-    every later: MonotonicTime {
-      if later >= now { @gate.is_wait_over(later) == (later - now >= shown.wait) }
-    }
-  }
-
-  // Nobody is shut out for longer than the ceiling, or for a first or second wrong key.
-  claim if result is :seed(:locked_out(_)) and now >= before.last_failure {
-    now - before.last_failure < before.policy.ceiling and before.failures >= 3
-  }
+  // ---- The code ----
 
   @gate.resume(edit session, now)
   match request {
