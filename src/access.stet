@@ -3,22 +3,22 @@ import ./calibration { Draft, Parameter, StageAnswer }
 import ./lockout { Policy, PositiveDuration, doubled_delay }
 import ./seed_key { Key, Secret, Seed }
 
-// Every stage but `default` is part of the extended session. `challenged` is locked too, and says
-// which seed the session was given.
-pub type Stage = default | locked | challenged(seed_number: Int) | unlocked
+// How far a session has got towards unlocking. Every phase but `default` is part of the extended
+// session. `challenged` is locked too, and says which seed the session was given.
+pub type Phase = default | locked | challenged(seed_number: Int) | unlocked
 
 // One connection's session. It's out of date until `Gate.resume` has seen it.
 pub type Session {
-  pub readonly stage: Stage = :default,
+  pub readonly phase: Phase = :default,
   pub readonly last_heard: MonotonicTime = MonotonicTime.distant_past(),
   pub readonly power_cycles: Int = 0,  // the gate's count at the last request
   pub readonly draft: Draft = Draft.new(),
 }
   // Only an unlocked session holds staged values or a slip, so the next one finds neither.
-  claim @stage is :unlocked or (@draft.is_empty() and not @draft.has_slip)
+  claim @phase is :unlocked or (@draft.is_empty() and not @draft.has_slip)
 
 pub fn Session.new() -> Session {
-  claim result.stage is :default
+  claim result.phase is :default
 
   Session {}
 }
@@ -28,14 +28,14 @@ pub type SessionKind = default | extended
 // Ends the current session, and its draft with it.
 pub fn Session.start(edit self, kind: SessionKind) {
   @discard_draft()
-  @stage = match kind {
+  @phase = match kind {
     :default => :default
     :extended => :locked
   }
 }
 
-pub fn Session.stage_value(edit self, parameter: Parameter, value: Int) -> StageAnswer {
-  proved require @stage is :unlocked
+pub fn Session.stage(edit self, parameter: Parameter, value: Int) -> StageAnswer {
+  proved require @phase is :unlocked
 
   @draft.stage(parameter, value)
 }
@@ -45,7 +45,7 @@ pub fn Session.discard_draft(edit self) { @draft = Draft.new() }
 // Notes a line that wasn't understood, without keeping the session alive. If the session has
 // already lapsed, the slip goes with its draft at the next `Gate.resume`.
 pub fn Session.note_slip(edit self) {
-  if @stage is :unlocked { @draft.has_slip = true }
+  if @phase is :unlocked { @draft.has_slip = true }
 }
 
 // Whether this is `earlier` with nothing changed, except that a bad line has left a slip in it if
@@ -53,7 +53,7 @@ pub fn Session.note_slip(edit self) {
 pub spec fn Session.follows(self, earlier: Session, had_bad_line: Bool) -> Bool {
   identical(self, Session { ..earlier, draft: @draft })
     and (every parameter: Parameter { @draft.value(parameter) == earlier.draft.value(parameter) })
-    and @draft.has_slip == (earlier.draft.has_slip or (had_bad_line and @stage is :unlocked))
+    and @draft.has_slip == (earlier.draft.has_slip or (had_bad_line and @phase is :unlocked))
 }
 
 pub fn Session.forget_slips(edit self) { @draft.has_slip = false }
@@ -119,15 +119,15 @@ pub fn Gate.cycle_power(edit self, edit session: Session) {
 }
 
 pub fn Gate.request_seed(edit self, edit session: Session, now: MonotonicTime) -> SeedAnswer {
-  if session.stage is :default { return :refused(:not_extended) }
-  if session.stage is :unlocked { return :refused(:already_unlocked) }
+  if session.phase is :default { return :refused(:not_extended) }
+  if session.phase is :unlocked { return :refused(:already_unlocked) }
   penalty = @penalty(now)
   if penalty.wait > 0s { return :locked_out(penalty) }
 
   seed = Seed.random()
   @seeds_granted += 1
   @open_seed = seed
-  session.stage = :challenged(@seeds_granted)
+  session.phase = :challenged(@seeds_granted)
   :granted(seed)
 }
 
@@ -138,17 +138,17 @@ pub fn Gate.try_key(
   secret: Secret,
   now: MonotonicTime,
 ) -> KeyAnswer {
-  if session.stage is :default { return :refused(:not_extended) }
-  if session.stage is :unlocked { return :refused(:already_unlocked) }
-  if session.stage != :challenged(@seeds_granted) { return :refused(:no_seed) }
+  if session.phase is :default { return :refused(:not_extended) }
+  if session.phase is :unlocked { return :refused(:already_unlocked) }
+  if session.phase != :challenged(@seeds_granted) { return :refused(:no_seed) }
   seed = @open_seed.take() else return :refused(:no_seed)
 
   if secret.key_for(seed).matches(key) {
-    session.stage = :unlocked
+    session.phase = :unlocked
     @failures = 0
     :unlocked
   } else {
-    session.stage = :locked
+    session.phase = :locked
     @failures += 1
     @last_failure = now
     :wrong(@penalty(now))

@@ -1,6 +1,6 @@
 // The simulated engine control unit, which all testers share.
 import codec
-import ./access { Gate, KeyAnswer, Penalty, SeedAnswer, Session, SessionKind, Stage }
+import ./access { Gate, KeyAnswer, Penalty, SeedAnswer, Session, SessionKind, Phase }
 import ./calibration { Draft, Parameter, StageAnswer }
 import ./lockout { doubled_delay }
 import ./memory { Memory, Snapshot, Write, WriteAnswer, is_carried_out }
@@ -21,7 +21,7 @@ pub type Request =
   | discard
   | power_cycle
 
-pub data Status { stage: Stage, penalty: Penalty }
+pub data Status { phase: Phase, penalty: Penalty }
 
 pub type Reply =
   | pong
@@ -71,31 +71,31 @@ pub fn Ecu.handle(
   spec before = old @gate
   spec is_idle = now - (old session).last_heard >= before.idle_timeout
   spec has_lapsed = is_idle or (old session).power_cycles != before.power_cycles
-  spec stage = if has_lapsed { Stage.default } else { (old session).stage }
+  spec phase = if has_lapsed { Phase.default } else { (old session).phase }
   spec draft = if has_lapsed { Draft.new() } else { (old session).draft }
 
   // What the request amounts to.
-  spec holds_open_seed = stage == :challenged(before.seeds_granted) and before.open_seed is not none
+  spec holds_open_seed = phase == :challenged(before.seeds_granted) and before.open_seed is not none
   spec is_attempt = request is :key(_) and holds_open_seed
   spec is_right_key = holds_open_seed
     and request is :key(key)
     and before.open_seed is some(seed)
     and secret.key_for(seed).matches(key)
   spec is_wrong_key = is_attempt and not is_right_key
-  spec needs_seed = request is :seed and stage is :locked | :challenged(_)
+  spec needs_seed = request is :seed and phase is :locked | :challenged(_)
   spec is_seed_due = needs_seed and before.is_wait_over(now)
   spec is_change = result is :write(:calibrated(_, _) | :applied(_) | :undone(_))
 
   // ---- Sessions ----
 
   // Where each request leaves the session. A new session has no seed and no unlock.
-  claim session.stage == match request {
-    :start_session(:default) | :power_cycle => Stage.default
-    :start_session(:extended) => Stage.locked
-    :seed if is_seed_due => Stage.challenged(@gate.seeds_granted)
-    :key(_) if is_right_key => Stage.unlocked
-    :key(_) if is_wrong_key => Stage.locked
-    else => stage
+  claim session.phase == match request {
+    :start_session(:default) | :power_cycle => Phase.default
+    :start_session(:extended) => Phase.locked
+    :seed if is_seed_due => Phase.challenged(@gate.seeds_granted)
+    :key(_) if is_right_key => Phase.unlocked
+    :key(_) if is_wrong_key => Phase.locked
+    else => phase
   }
 
   // Every request keeps its session alive, and only `power-cycle` makes the others lapse.
@@ -112,10 +112,10 @@ pub fn Ecu.handle(
   }
 
   claim (result is :power_cycled) == (request is :power_cycle)
-  claim if request is :status { result is :status(shown) and shown.stage == stage }
+  claim if request is :status { result is :status(shown) and shown.phase == phase }
 
   // Safeguard: a session that has lapsed doesn't carry on where it left off.
-  claim if has_lapsed and request is not :start_session(:extended) { session.stage is :default }
+  claim if has_lapsed and request is not :start_session(:extended) { session.phase is :default }
 
   // ---- Seeds and keys ----
 
@@ -128,12 +128,12 @@ pub fn Ecu.handle(
   claim if result is :seed(:granted(granted)) {
     @gate.seeds_granted == before.seeds_granted + 1
       and @gate.open_seed == granted
-      and session.stage == :challenged(@gate.seeds_granted)
+      and session.phase == :challenged(@gate.seeds_granted)
   } else {
     @gate.seeds_granted == before.seeds_granted
       and @gate.open_seed
         == (if is_attempt or request is :power_cycle { none } else { before.open_seed })
-      and (session.stage is not :challenged(_) or session.stage == stage)
+      and (session.phase is not :challenged(_) or session.phase == phase)
   }
 
   // A key that was overheard is no use later, since each seed is drawn afresh for its request.
@@ -149,15 +149,15 @@ pub fn Ecu.handle(
   claim (result is :seed(_)) == (request is :seed) and (result is :key(_)) == (request is :key(_))
   claim if result is :seed(:refused(refusal)) | :key(:refused(refusal)) {
     match refusal {
-      :not_extended => stage is :default
-      :already_unlocked => stage is :unlocked
-      :no_seed => request is :key(_) and stage is :locked | :challenged(_) and not holds_open_seed
+      :not_extended => phase is :default
+      :already_unlocked => phase is :unlocked
+      :no_seed => request is :key(_) and phase is :locked | :challenged(_) and not holds_open_seed
     }
   }
 
   // Safeguard: the right key for the session's own seed unlocks it, and nothing else does.
-  claim (session.stage is :unlocked)
-    == (is_right_key or (stage is :unlocked and request is not :start_session(_) | :power_cycle))
+  claim (session.phase is :unlocked)
+    == (is_right_key or (phase is :unlocked and request is not :start_session(_) | :power_cycle))
 
   // ---- The lockout ----
 
@@ -196,14 +196,14 @@ pub fn Ecu.handle(
 
   // ---- What's stored ----
 
-  // Anyone, at any stage, reads what's stored.
+  // Anyone, in any phase, reads what's stored.
   claim if request is :read(parameter) { result == :value(parameter, @memory.value(parameter)) }
   claim if request is :calibration { result == :calibration(@memory.snapshot()) }
   claim if request is :faults { result is :faults(codes) and codes == @memory.faults }
 
   // A write is carried out in an unlocked session, and no other.
   claim if request is :write(write) {
-    if stage is :unlocked {
+    if phase is :unlocked {
       result is :write(answer) and is_carried_out(write, draft, old @memory, @memory, answer)
     } else {
       result is :locked
@@ -212,11 +212,11 @@ pub fn Ecu.handle(
 
   // No other request gets a write's reply, and only a `stage` can get `locked` as well.
   claim if result is :write(_) { request is :write(_) }
-  claim (result is :locked) == (request is :write(_) | :stage(_, _) and stage is not :unlocked)
+  claim (result is :locked) == (request is :write(_) | :stage(_, _) and phase is not :unlocked)
 
   // The memory only changes for an unlocked session, with a reply that says so.
   claim identical(@memory, old @memory)
-    or (stage is :unlocked and (is_change or result is :write(:faults_cleared)))
+    or (phase is :unlocked and (is_change or result is :write(:faults_cleared)))
 
   // Safeguard: a tester who finds the revision unmoved has missed no change.
   claim @memory.revision == (old @memory).revision + if is_change { 1 } else { 0 }
@@ -232,7 +232,7 @@ pub fn Ecu.handle(
   // ---- Drafts ----
 
   // An unlocked session stages a value that's in its range, and no other.
-  claim if request is :stage(parameter, value) and stage is :unlocked {
+  claim if request is :stage(parameter, value) and phase is :unlocked {
     if parameter.low <= value <= parameter.high {
       result == :stage(:staged(parameter, value))
     } else {
@@ -283,7 +283,7 @@ pub fn Ecu.handle(
   @gate.resume(edit session, now)
   match request {
     :ping => :pong
-    :status => :status(Status { stage: session.stage, penalty: @gate.penalty(now) })
+    :status => :status(Status { phase: session.phase, penalty: @gate.penalty(now) })
     :start_session(kind) => {
       session.start(kind)
       :session_started(kind)
@@ -293,14 +293,14 @@ pub fn Ecu.handle(
     :read(parameter) => :value(parameter, @memory.value(parameter))
     :calibration => :calibration(@memory.snapshot())
     :faults => :faults(@memory.faults)
-    :write(_) | :stage(_, _) if session.stage is not :unlocked => :locked
+    :write(_) | :stage(_, _) if session.phase is not :unlocked => :locked
     :write(write) => {
       answer = @memory.carry_out(write, session.draft)
       if answer is :applied(_) { session.discard_draft() }
       if answer is :partial_draft { session.forget_slips() }
       :write(answer)
     }
-    :stage(parameter, value) => :stage(session.stage_value(parameter, value))
+    :stage(parameter, value) => :stage(session.stage(parameter, value))
     :draft => :draft(session.draft)
     :discard => {
       session.discard_draft()

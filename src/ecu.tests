@@ -161,7 +161,7 @@ test "three testers get the replies that the model gives" (steps: List<Step>) {
   for step in steps { take_step(edit rig, edit model, step) }
 }
 
-test "any two requests at any stage leave a session where the model does" {
+test "any two requests in any phase leave a session where the model does" {
   var rig = Rig.new(), model = Model {}
   way_in: [Action] = [:extended, :seed, :own_key]
   compare(edit rig, edit model, 0, way_in[..each(0..=3)])

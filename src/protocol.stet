@@ -127,7 +127,7 @@ fn format_refusal(refusal: Refusal) -> Text {
 }
 
 fn format_status(status: Status) -> Text {
-  session = match status.stage {
+  session = match status.phase {
     :default => "session=default access=locked"
     :locked | :challenged(_) => "session=extended access=locked"
     :unlocked => "session=extended access=unlocked"

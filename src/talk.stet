@@ -70,7 +70,7 @@ pub fn serve_tester(edit connection: listener.Connection, secret: Secret) {
   // A connection starts in the default session, and each request gets it as the last one left it,
   // but for a slip if it's unlocked and a line since then wasn't understood.
   claim before ask_ecu(given) {
-    (ask_ecu never called and given.stage is :default)
+    (ask_ecu never called and given.phase is :default)
       or (last ask_ecu(left) returned _ and given.follows(left, has_bad_line_since_request()))
   }
 
@@ -131,9 +131,9 @@ fn ask_ecu(edit session: Session, request: Request, secret: Secret) -> Reply {
     claim before Ecu.handle(given) { identical(given, old unit) }
     claim last Ecu.handle(left) returned _ and identical(unit, left)
 
-    var draft = copy session
-    answer = unit.handle(edit draft, request, secret, Clock.monotonic())
-    (answer, draft)
+    var session_copy = copy session
+    answer = unit.handle(edit session_copy, request, secret, Clock.monotonic())
+    (answer, session_copy)
   })
 
   session = next_session

@@ -168,7 +168,7 @@ const probes: List<Str> = [
   "key RIGHT".pad_end(1_025),
 ]
 
-const ways_to_each_stage: List<List<Str>> = [
+const ways_to_each_phase: List<List<Str>> = [
   [],
   ["session extended"],
   ["session extended", "seed"],
@@ -177,7 +177,7 @@ const ways_to_each_stage: List<List<Str>> = [
 ]
 
 test "replies and the log are the same whatever the secret is" with scenarios {
-  way_in = ways_to_each_stage[each(0..ways_to_each_stage.size)]
+  way_in = ways_to_each_phase[each(0..ways_to_each_phase.size)]
   var script = List<(Str, Str)>()
   for probe in probes {
     for line in way_in { script.push(("ann", line)) }
