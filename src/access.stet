@@ -58,10 +58,11 @@ pub spec fn Session.follows(self, earlier: Session, had_bad_line: Bool) -> Bool 
 
 pub fn Session.forget_slips(edit self) { @draft.has_slip = false }
 
-pub type Refusal = not_extended | already_unlocked | no_seed
+// Why a session is in no position to ask for a seed, or to send a key.
+pub type SequenceError = not_extended | already_unlocked | no_seed
 
-pub type SeedAnswer = granted(Seed) | locked_out(Penalty) | refused(Refusal)
-pub type KeyAnswer = unlocked | wrong(Penalty) | refused(Refusal)
+pub type SeedAnswer = granted(Seed) | locked_out(Penalty) | out_of_sequence(SequenceError)
+pub type KeyAnswer = unlocked | wrong(Penalty) | out_of_sequence(SequenceError)
 
 // What all sessions share. Only one seed is open at a time, so nobody can collect seeds on many
 // connections and try their keys during a lockout.
@@ -119,8 +120,8 @@ pub fn Gate.cycle_power(edit self, edit session: Session) {
 }
 
 pub fn Gate.request_seed(edit self, edit session: Session, now: MonotonicTime) -> SeedAnswer {
-  if session.phase is :default { return :refused(:not_extended) }
-  if session.phase is :unlocked { return :refused(:already_unlocked) }
+  if session.phase is :default { return :out_of_sequence(:not_extended) }
+  if session.phase is :unlocked { return :out_of_sequence(:already_unlocked) }
   penalty = @penalty(now)
   if penalty.wait > 0s { return :locked_out(penalty) }
 
@@ -138,10 +139,10 @@ pub fn Gate.try_key(
   secret: Secret,
   now: MonotonicTime,
 ) -> KeyAnswer {
-  if session.phase is :default { return :refused(:not_extended) }
-  if session.phase is :unlocked { return :refused(:already_unlocked) }
-  if session.phase != :challenged(@seeds_granted) { return :refused(:no_seed) }
-  seed = @open_seed.take() else return :refused(:no_seed)
+  if session.phase is :default { return :out_of_sequence(:not_extended) }
+  if session.phase is :unlocked { return :out_of_sequence(:already_unlocked) }
+  if session.phase != :challenged(@seeds_granted) { return :out_of_sequence(:no_seed) }
+  seed = @open_seed.take() else return :out_of_sequence(:no_seed)
 
   if secret.key_for(seed).matches(key) {
     session.phase = :unlocked

@@ -9,8 +9,8 @@ import ./refusals { Refusals }
 
 pub fn log_reply(address: addr.Addr?, reply: Reply) uses Log, Refusals {
   spec is_event = reply is :key(:unlocked | :wrong(_)) | :power_cycled
-    or reply is :write(:calibrated(_, _) | :applied(_) | :undone(_) | :faults_cleared)
-  spec is_refusal = reply is :key(:refused(_)) | :seed(:locked_out(_))
+    or reply is :update(:written(_, _) | :applied(_) | :undone(_) | :faults_cleared)
+  spec is_refusal = reply is :key(:out_of_sequence(_)) | :seed(:locked_out(_))
   spec starts_lockout = reply is :key(:wrong(penalty)) and penalty.wait > 0s
 
   // Each refusal goes into the tally once, and only an event starts a new ten.
@@ -46,22 +46,22 @@ pub fn log_reply(address: addr.Addr?, reply: Reply) uses Log, Refusals {
       settle_refusals()
       logging.log(:info, "power cycled", [tester])
     }
-    :write(:calibrated(_, snapshot)) => log_change(tester, "write", snapshot)
-    :write(:applied(snapshot)) => log_change(tester, "apply", snapshot)
-    :write(:undone(snapshot)) => log_change(tester, "undo", snapshot)
-    :write(:faults_cleared) => {
+    :update(:written(_, snapshot)) => log_change(tester, "write", snapshot)
+    :update(:applied(snapshot)) => log_change(tester, "apply", snapshot)
+    :update(:undone(snapshot)) => log_change(tester, "undo", snapshot)
+    :update(:faults_cleared) => {
       settle_refusals()
       logging.log(:info, "faults cleared", [tester])
     }
-    :key(:refused(refusal)) => if Refusals.add() {
-      logging.log(:warn, "key refused", [tester, ("reason", "{refusal.name}")])
+    :key(:out_of_sequence(error)) => if Refusals.add() {
+      logging.log(:warn, "key refused", [tester, ("reason", "{error.name}")])
     }
     :seed(:locked_out(penalty)) => if Refusals.add() {
       log_penalty("seed refused in lockout", tester, penalty)
     }
-    :seed(:granted(_) | :refused(_)) | :pong | :status(_) | :session_started(_) => {}
+    :seed(:granted(_) | :out_of_sequence(_)) | :pong | :status(_) | :session_started(_) => {}
     :value(_, _) | :calibration(_) | :faults(_) | :stage(_) | :draft(_) | :locked => {}
-    :write(:out_of_range(_) | :conflict(_) | :no_draft | :partial_draft | :nothing_to_undo) => {}
+    :update(:out_of_range(_) | :conflict(_) | :no_draft | :partial_draft | :nothing_to_undo) => {}
   }
 }
 

@@ -1,4 +1,4 @@
-// Turns a line that wasn't understood into text that's safe to send back. A slip such as
+// Turns a line that wasn't understood into text that's safe to send back. A mistake such as
 // `kye KEY` puts a key in such a line, so whatever has a key's shape is hidden. This never sees the
 // real key or secret, since hiding only those would tell a tester whether a guess was right.
 

@@ -3,7 +3,7 @@ import codec
 import ./access { Gate, KeyAnswer, Penalty, SeedAnswer, Session, SessionKind, Phase }
 import ./calibration { Draft, Parameter, StageAnswer }
 import ./lockout { doubled_delay }
-import ./memory { Memory, Snapshot, Write, WriteAnswer, is_carried_out }
+import ./memory { Memory, Snapshot, Update, UpdateAnswer, is_carried_out }
 import ./seed_key { Key, Secret }
 
 pub type Request =
@@ -15,7 +15,7 @@ pub type Request =
   | read(Parameter)
   | calibration
   | faults
-  | write(Write)
+  | update(Update)
   | stage(Parameter, Int)
   | draft
   | discard
@@ -32,7 +32,7 @@ pub type Reply =
   | value(Parameter, Int)
   | calibration(Snapshot)
   | faults(List<Text>)
-  | write(WriteAnswer)
+  | update(UpdateAnswer)
   | stage(StageAnswer)
   | draft(Draft)
   | locked
@@ -84,7 +84,7 @@ pub fn Ecu.handle(
   spec is_wrong_key = is_attempt and not is_right_key
   spec needs_seed = request is :seed and phase is :locked | :challenged(_)
   spec is_seed_due = needs_seed and before.is_wait_over(now)
-  spec is_change = result is :write(:calibrated(_, _) | :applied(_) | :undone(_))
+  spec is_change = result is :update(:written(_, _) | :applied(_) | :undone(_))
 
   // ---- Sessions ----
 
@@ -147,8 +147,8 @@ pub fn Ecu.handle(
 
   // Any other `seed` or `key` is told what really stood in its way.
   claim (result is :seed(_)) == (request is :seed) and (result is :key(_)) == (request is :key(_))
-  claim if result is :seed(:refused(refusal)) | :key(:refused(refusal)) {
-    match refusal {
+  claim if result is :seed(:out_of_sequence(error)) | :key(:out_of_sequence(error)) {
+    match error {
       :not_extended => phase is :default
       :already_unlocked => phase is :unlocked
       :no_seed => request is :key(_) and phase is :locked | :challenged(_) and not holds_open_seed
@@ -201,22 +201,22 @@ pub fn Ecu.handle(
   claim if request is :calibration { result == :calibration(@memory.snapshot()) }
   claim if request is :faults { result is :faults(codes) and codes == @memory.faults }
 
-  // A write is carried out in an unlocked session, and no other.
-  claim if request is :write(write) {
+  // An update is carried out in an unlocked session, and no other.
+  claim if request is :update(update) {
     if phase is :unlocked {
-      result is :write(answer) and is_carried_out(write, draft, old @memory, @memory, answer)
+      result is :update(answer) and is_carried_out(update, draft, old @memory, @memory, answer)
     } else {
       result is :locked
     }
   }
 
-  // No other request gets a write's reply, and only a `stage` can get `locked` as well.
-  claim if result is :write(_) { request is :write(_) }
-  claim (result is :locked) == (request is :write(_) | :stage(_, _) and phase is not :unlocked)
+  // No other request gets an update's reply, and only a `stage` can get `locked` as well.
+  claim if result is :update(_) { request is :update(_) }
+  claim (result is :locked) == (request is :update(_) | :stage(_, _) and phase is not :unlocked)
 
   // The memory only changes for an unlocked session, with a reply that says so.
   claim identical(@memory, old @memory)
-    or (phase is :unlocked and (is_change or result is :write(:faults_cleared)))
+    or (phase is :unlocked and (is_change or result is :update(:faults_cleared)))
 
   // Safeguard: a tester who finds the revision unmoved has missed no change.
   claim @memory.revision == (old @memory).revision + if is_change { 1 } else { 0 }
@@ -225,7 +225,7 @@ pub fn Ecu.handle(
   }
 
   // Safeguard: nobody applies or undoes over a change that they haven't seen.
-  claim if request is :write(:apply(seen) | :undo(seen)) and seen != (old @memory).revision {
+  claim if request is :update(:apply(seen) | :undo(seen)) and seen != (old @memory).revision {
     identical(@memory, old @memory) and session.draft == draft
   }
 
@@ -244,7 +244,7 @@ pub fn Ecu.handle(
   claim every parameter: Parameter {
     session.draft.value(parameter) == match request {
       :start_session(_) | :power_cycle | :discard => none
-      :write(:apply(_)) if is_change => none
+      :update(:apply(_)) if is_change => none
       :stage(named, value) if named == parameter and result is :stage(:staged(_, _)) => value
       else => draft.value(parameter)
     }
@@ -254,7 +254,7 @@ pub fn Ecu.handle(
 
   // Safeguard: a draft is never split. All of it is live, or all of it is still staged and nothing
   // has changed.
-  claim if request is :write(:apply(_)) {
+  claim if request is :update(:apply(_)) {
     (every parameter: Parameter {
       if draft.value(parameter) is some(value) { @memory.value(parameter) == value }
     })
@@ -272,11 +272,11 @@ pub fn Ecu.handle(
   claim session.draft.has_slip == match request {
     :start_session(_) | :power_cycle | :discard => false
     :stage(_, _) if result is :stage(:out_of_range(_)) => true
-    else => draft.has_slip and result is not :write(:partial_draft)
+    else => draft.has_slip and result is not :update(:partial_draft)
   }
 
   // Safeguard: nobody's draft goes live with a refused line that they haven't been warned of.
-  claim if result is :write(:applied(_)) { not draft.has_slip }
+  claim if result is :update(:applied(_)) { not draft.has_slip }
 
   // ---- The code ----
 
@@ -293,12 +293,12 @@ pub fn Ecu.handle(
     :read(parameter) => :value(parameter, @memory.value(parameter))
     :calibration => :calibration(@memory.snapshot())
     :faults => :faults(@memory.faults)
-    :write(_) | :stage(_, _) if session.phase is not :unlocked => :locked
-    :write(write) => {
-      answer = @memory.carry_out(write, session.draft)
+    :update(_) | :stage(_, _) if session.phase is not :unlocked => :locked
+    :update(update) => {
+      answer = @memory.carry_out(update, session.draft)
       if answer is :applied(_) { session.discard_draft() }
       if answer is :partial_draft { session.forget_slips() }
-      :write(answer)
+      :update(answer)
     }
     :stage(parameter, value) => :stage(session.stage(parameter, value))
     :draft => :draft(session.draft)

@@ -9,7 +9,18 @@ const secret_bytes: [u8; 16] = [7; 16]
 
 type Tester = Int where 0 <= it < 3
 type Seconds = Int where 1 <= it <= 6
-type Action = extended | default | seed | own_key | wrong_key | write | power_cycle | ping | status
+
+type Action =
+  | extended
+  | default
+  | seed
+  | own_key
+  | wrong_key
+  | clear_faults
+  | power_cycle
+  | ping
+  | status
+
 type Step = act(Tester, Action) | unlock(Tester) | guess(Tester) | pause(Seconds)
 
 data ModelSession {
@@ -61,7 +72,11 @@ fn Model.act(edit self, tester: Tester, action: Action) -> Text {
       @sessions[tester].is_extended = action is :extended
       "ok session {action.name}"
     }
-    :write => if @sessions[tester].is_unlocked { "ok faults cleared" } else { "error locked:" }
+    :clear_faults => if @sessions[tester].is_unlocked {
+      "ok faults cleared"
+    } else {
+      "error locked:"
+    }
     :power_cycle => {
       self = Model { memory: @memory }
       "ok power cycled"
@@ -119,7 +134,7 @@ fn Rig.act(edit self, tester: Tester, action: Action) -> Text {
     :seed | :ping | :status => "{action.name}"
     :own_key => "key {@keys[tester]}"
     :wrong_key => "key wrong"
-    :write => "clear-faults"
+    :clear_faults => "clear-faults"
     :power_cycle => "power-cycle"
   }
 
@@ -168,7 +183,7 @@ test "any two requests in any phase leave a session where the model does" {
   compare(edit rig, edit model, 0, [each(Action.all), each(Action.all)])
 
   // `status` doesn't show whether the session still has its seed, but the reply to its key does.
-  compare(edit rig, edit model, 0, [:status, :own_key, :write])
+  compare(edit rig, edit model, 0, [:status, :own_key, :clear_faults])
 }
 
 test "a long run of wrong keys stays at the ceiling, and each wait ends exactly on time" {

@@ -36,14 +36,11 @@ pub fn Memory.snapshot(self) -> Snapshot {
   Snapshot { revision: @revision, calibration: @calibration }
 }
 
-pub type Write =
-  | calibrate(Parameter, Int)
-  | apply(revision: Int)
-  | undo(revision: Int)
-  | clear_faults
+// A command that alters what's stored. SPEC.md calls these the write commands.
+pub type Update = write(Parameter, Int) | apply(revision: Int) | undo(revision: Int) | clear_faults
 
-pub type WriteAnswer =
-  | calibrated(Parameter, Snapshot)
+pub type UpdateAnswer =
+  | written(Parameter, Snapshot)
   | applied(Snapshot)
   | undone(Snapshot)
   | faults_cleared
@@ -60,26 +57,26 @@ spec fn is_undoable_change(before: Memory, after: Memory) -> Bool {
     and after.faults == before.faults
 }
 
-// Whether `write`, in an unlocked session that has `draft`, should take `before` to `after` and get
-// `answer`. What's accepted changes just what it names, and what's refused changes nothing.
+// Whether `update`, in an unlocked session that has `draft`, should take `before` to `after` and
+// get `answer`. What's accepted changes just what it names, and what's refused changes nothing.
 pub spec fn is_carried_out(
-  write: Write,
+  update: Update,
   draft: Draft,
   before: Memory,
   after: Memory,
-  answer: WriteAnswer,
+  answer: UpdateAnswer,
 ) -> Bool {
-  match write {
-    :calibrate(parameter, value) if parameter.low <= value <= parameter.high => {
+  match update {
+    :write(parameter, value) if parameter.low <= value <= parameter.high => {
       has_values = every other: Parameter {
         after.value(other) == if other == parameter { value } else { before.value(other) }
       }
 
-      answer == :calibrated(parameter, after.snapshot())
+      answer == :written(parameter, after.snapshot())
         and has_values
         and is_undoable_change(before, after)
     }
-    :calibrate(parameter, _) => answer == :out_of_range(parameter) and identical(after, before)
+    :write(parameter, _) => answer == :out_of_range(parameter) and identical(after, before)
     :apply(revision) | :undo(revision) if revision != before.revision =>
       answer == :conflict(before.revision) and identical(after, before)
     :apply(_) if draft.is_empty() => answer is :no_draft and identical(after, before)
@@ -100,15 +97,15 @@ pub spec fn is_carried_out(
   }
 }
 
-pub fn Memory.carry_out(edit self, write: Write, draft: Draft) -> WriteAnswer {
-  claim is_carried_out(write, draft, old self, self, result)
+pub fn Memory.carry_out(edit self, update: Update, draft: Draft) -> UpdateAnswer {
+  claim is_carried_out(update, draft, old self, self, result)
 
-  match write {
-    :calibrate(parameter, value) => {
+  match update {
+    :write(parameter, value) => {
       if not parameter.allows(value) { return :out_of_range(parameter) }
       @begin_undoable_change()
       @calibration.set(parameter, value)
-      :calibrated(parameter, @snapshot())
+      :written(parameter, @snapshot())
     }
     :apply(revision) | :undo(revision) if revision != @revision => :conflict(@revision)
     :apply(_) => {
@@ -140,14 +137,14 @@ fn Memory.begin_undoable_change(edit self) {
 // also leaves the earlier changes to be undone in their turn, unless the oldest was pushed out.
 pub fn undo_cancels_a_change(
   take memory: Memory,
-  write: Write,
+  update: Update,
   draft: Draft,
   later_draft: Draft,
 ) -> Bool {
   claim result
 
   before = copy memory
-  if memory.carry_out(write, draft) is not :calibrated(_, _) | :applied(_) { return true }
+  if memory.carry_out(update, draft) is not :written(_, _) | :applied(_) { return true }
   answer = memory.carry_out(:undo(memory.revision), later_draft)
   answer is :undone(_)
     and memory.calibration == before.calibration

@@ -1,6 +1,6 @@
 // The text of the line protocol. What a tester typed may hold a key, so a reply only repeats it
 // through `echo.shown`.
-import ./access { Penalty, Refusal }
+import ./access { Penalty, SequenceError }
 import ./calibration { Draft, Parameter }
 import ./echo
 import ./ecu { Reply, Request, Status }
@@ -38,13 +38,13 @@ pub fn parse(line: [u8]) -> Command fails BadLine {
     ["calibration"] => :request(:calibration)
     ["faults"] => :request(:faults)
     ["write", name, digits] =>
-      :request(:write(:calibrate(parse_parameter(name), parse_number(digits))))
+      :request(:update(:write(parse_parameter(name), parse_number(digits))))
     ["stage", name, digits] => :request(:stage(parse_parameter(name), parse_number(digits)))
     ["draft"] => :request(:draft)
     ["discard"] => :request(:discard)
-    ["apply", digits] => :request(:write(:apply(parse_number(digits))))
-    ["undo", digits] => :request(:write(:undo(parse_number(digits))))
-    ["clear-faults"] => :request(:write(:clear_faults))
+    ["apply", digits] => :request(:update(:apply(parse_number(digits))))
+    ["undo", digits] => :request(:update(:undo(parse_number(digits))))
+    ["clear-faults"] => :request(:update(:clear_faults))
     ["power-cycle"] => :request(:power_cycle)
     else => fail BadLine.unknown_command
   }
@@ -77,23 +77,23 @@ pub fn format(reply: Reply) -> Text {
     :seed(:locked_out(penalty)) => "error locked-out: {format_penalty(penalty)}"
     :key(:unlocked) => "ok unlocked"
     :key(:wrong(penalty)) => "error wrong-key: {format_penalty(penalty)}"
-    :seed(:refused(refusal)) | :key(:refused(refusal)) => format_refusal(refusal)
+    :seed(:out_of_sequence(error)) | :key(:out_of_sequence(error)) => format_sequence_error(error)
     :value(parameter, value) => "ok {parameter.label} {value}"
-    :write(:calibrated(parameter, snapshot)) =>
+    :update(:written(parameter, snapshot)) =>
       "ok {parameter.label} {snapshot.calibration.value(parameter)}"
     :calibration(snapshot) => format_calibration(snapshot)
     :faults(codes) => "ok faults {if codes.is_empty() { "none" } else { codes.join(" ") }}"
-    :write(:faults_cleared) => "ok faults cleared"
-    :write(:applied(snapshot)) => "ok applied revision={snapshot.revision}"
-    :write(:undone(snapshot)) => "ok undone revision={snapshot.revision}"
-    :write(:conflict(revision)) => "error conflict: revision={revision}"
-    :write(:no_draft) => "error no-draft: stage a value first"
-    :write(:partial_draft) =>
+    :update(:faults_cleared) => "ok faults cleared"
+    :update(:applied(snapshot)) => "ok applied revision={snapshot.revision}"
+    :update(:undone(snapshot)) => "ok undone revision={snapshot.revision}"
+    :update(:conflict(revision)) => "error conflict: revision={revision}"
+    :update(:no_draft) => "error no-draft: stage a value first"
+    :update(:partial_draft) =>
       "error partial-draft: a line was refused, so check the draft and apply again"
-    :write(:nothing_to_undo) => "error nothing-to-undo: the unit remembers no earlier calibration"
+    :update(:nothing_to_undo) => "error nothing-to-undo: the unit remembers no earlier calibration"
     :stage(:staged(parameter, value)) => "ok staged {parameter.label} {value}"
     :draft(draft) => format_draft(draft)
-    :write(:out_of_range(parameter)) | :stage(:out_of_range(parameter)) =>
+    :update(:out_of_range(parameter)) | :stage(:out_of_range(parameter)) =>
       "error out-of-range: {parameter.label} is {format_range(parameter)}"
     :locked => "error locked: unlock this session with a seed and its key first"
     :power_cycled => "ok power cycled"
@@ -118,8 +118,8 @@ fn format_range(parameter: Parameter) -> Text {
   "{parameter.low} to {parameter.high} {parameter.unit}"
 }
 
-fn format_refusal(refusal: Refusal) -> Text {
-  match refusal {
+fn format_sequence_error(error: SequenceError) -> Text {
+  match error {
     :not_extended => "error not-extended: start an extended session first"
     :already_unlocked => "error already-unlocked: this session needs no key"
     :no_seed => "error no-seed: this session has no valid seed, so ask for a new one"

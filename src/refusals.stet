@@ -1,4 +1,5 @@
-// Counts the refusals since the last event, so that repeated ones can't drown the log.
+// Counts the refusals since the last event, so that repeated ones can't drown the log. A refusal is
+// a key that's out of sequence, or a seed that's asked for in a lockout.
 const max_logged = 10
 
 // There's one for the whole bench, so reconnecting gains nothing.

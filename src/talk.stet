@@ -85,7 +85,7 @@ pub fn serve_tester(edit connection: listener.Connection, secret: Secret) {
       return send_line(edit connection, protocol.unfinished_line)
     }
 
-    // A typing slip doesn't close the connection. The listener turns web browsers away itself.
+    // A bad line doesn't close the connection. The listener turns web browsers away itself.
     command = protocol.parse(line) catch bad_line {
       session.note_slip()
       send_line(edit connection, protocol.format_bad_line(bad_line, line))

@@ -95,7 +95,7 @@ fn greeted_tester(socket: net.Conn) -> Connection {
 
 // Sends the longest lines allowed: one with every byte but a line feed, and one of hex digits. In
 // the first, only punctuation parts 0 to 9 from A to F, so they have a key's shape.
-fn check_slips_are_shown(edit tester: Connection) {
+fn check_bad_lines_are_shown(edit tester: Connection) {
   odd_bytes = List.filled_by(256, byte => u8(byte)).filter(byte => byte != '\n')
   script = concat([odd_bytes.repeat(4), "junk\n", "a ".repeat(512), "\n"])
   start = "error unknown-command: type help for the commands; you sent: "
@@ -128,7 +128,7 @@ fn check_many_testers(port: net.Port) {
   for socket in sockets { testers.push(greeted_tester(socket)) }
 
   check_seeds_differ(edit testers)
-  check_slips_are_shown(edit testers[0])
+  check_bad_lines_are_shown(edit testers[0])
   check_unfinished_line(port)
   unlock_and_write(edit testers[0])
   exchange(edit testers[1], "read idle-speed", "ok idle-speed 900")
