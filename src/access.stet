@@ -1,6 +1,8 @@
 // Security access: each tester's session, and the gate that decides what it may do.
-import ./calibration { Draft, Parameter, StageAnswer }
+import ./calibration { Parameter }
+import ./draft { Draft, StageAnswer }
 import ./lockout { Policy, PositiveDuration, doubled_delay }
+import ./memory { Memory, Update, UpdateAnswer }
 import ./seed_key { Key, Secret, Seed }
 
 // How far a session has got towards unlocking. Every phase but `default` is part of the extended
@@ -15,7 +17,7 @@ pub type Session {
   pub readonly draft: Draft = Draft.new(),
 }
   // Only an unlocked session holds staged values or a slip, so the next one finds neither.
-  claim @phase is :unlocked or (@draft.is_empty() and not @draft.has_slip)
+  claim @phase is :unlocked or @draft.is_empty()
 
 pub fn Session.new() -> Session {
   claim result.phase is :default
@@ -40,23 +42,27 @@ pub fn Session.stage(edit self, parameter: Parameter, value: Int) -> StageAnswer
   @draft.stage(parameter, value)
 }
 
+pub fn Session.update(edit self, edit memory: Memory, update: Update) -> UpdateAnswer {
+  proved require @phase is :unlocked
+
+  memory.carry_out(update, edit @draft)
+}
+
 pub fn Session.discard_draft(edit self) { @draft = Draft.new() }
 
-// Notes a line that wasn't understood, without keeping the session alive. If the session has
-// already lapsed, the slip goes with its draft at the next `Gate.resume`.
-pub fn Session.note_slip(edit self) {
-  if @phase is :unlocked { @draft.has_slip = true }
+// A line that wasn't understood is a slip in an unlocked session, and doesn't keep it alive. If the
+// session has already lapsed, the slip goes with its draft at the next `Gate.resume`.
+pub fn Session.note_bad_line(edit self) {
+  if @phase is :unlocked { @draft.note_slip() }
 }
 
 // Whether this is `earlier` with nothing changed, except that a bad line has left a slip in it if
 // it's unlocked.
-pub spec fn Session.follows(self, earlier: Session, had_bad_line: Bool) -> Bool {
+pub spec fn Session.is_same_but_for_slip(self, earlier: Session, had_bad_line: Bool) -> Bool {
   identical(self, Session { ..earlier, draft: @draft })
     and (every parameter: Parameter { @draft.value(parameter) == earlier.draft.value(parameter) })
     and @draft.has_slip == (earlier.draft.has_slip or (had_bad_line and @phase is :unlocked))
 }
-
-pub fn Session.forget_slips(edit self) { @draft.has_slip = false }
 
 // Why a session is in no position to ask for a seed, or to send a key.
 pub type SequenceError = not_extended | already_unlocked | no_seed

@@ -1,4 +1,4 @@
-// A calibration: four values that belong together, and a draft of changes to them.
+// A calibration: four values that belong together.
 
 pub table Parameter | label: Str   | low: Int | high: Int | factory: Int | unit: Str {
   idle_speed        | "idle-speed" | 600      | 1_200     | 800          | "rpm"
@@ -13,7 +13,7 @@ pub fn Parameter.from_label(label: Str) -> Parameter? {
 
 pub fn Parameter.allows(self, value: Int) -> Bool { @low <= value <= @high }
 
-const parameter_count = Parameter.all.size
+pub const parameter_count = Parameter.all.size
 
 // A value for each parameter, in the table's order.
 pub type Calibration { values: [Int; parameter_count] }
@@ -35,47 +35,4 @@ pub fn Calibration.set(edit self, parameter: Parameter, value: Int) {
   proved require parameter.low <= value <= parameter.high
 
   @values[Int(parameter)] = value
-}
-
-// The values that one session has staged, in the table's order.
-pub type Draft {
-  values: [Int?; parameter_count] = [none; parameter_count],
-  // Whether a line that may have been meant for the draft was refused, with no warning since.
-  pub has_slip: Bool = false,
-}
-  claim every parameter: Parameter {
-    if @values[Int(parameter)] is some(value) { parameter.low <= value <= parameter.high }
-  }
-
-pub fn Draft.new() -> Draft {
-  claim result.is_empty() and not result.has_slip
-
-  Draft {}
-}
-
-pub fn Draft.value(self, parameter: Parameter) -> Int? { @values[Int(parameter)] }
-
-pub fn Draft.is_empty(self) -> Bool {
-  claim result == every parameter: Parameter { @value(parameter) is none }
-
-  Parameter.all.all(parameter => @value(parameter) is none)
-}
-
-pub type StageAnswer = staged(Parameter, Int) | out_of_range(Parameter)
-
-pub fn Draft.stage(edit self, parameter: Parameter, value: Int) -> StageAnswer {
-  if not parameter.allows(value) {
-    @has_slip = true
-    return :out_of_range(parameter)
-  }
-
-  @values[Int(parameter)] = value
-  :staged(parameter, value)
-}
-
-// Stores every staged value, and leaves the others alone.
-pub fn Calibration.set_all(edit self, draft: Draft) {
-  for parameter in Parameter.all {
-    if draft.value(parameter) is some(value) { @set(parameter, value) }
-  }
 }

@@ -1,7 +1,8 @@
 // The simulated engine control unit, which all testers share.
 import codec
 import ./access { Gate, KeyAnswer, Penalty, SeedAnswer, Session, SessionKind, Phase }
-import ./calibration { Draft, Parameter, StageAnswer }
+import ./calibration { Parameter }
+import ./draft { Draft, StageAnswer }
 import ./lockout { doubled_delay }
 import ./memory { Memory, Snapshot, Update, UpdateAnswer, is_carried_out }
 import ./seed_key { Key, Secret }
@@ -268,7 +269,7 @@ pub fn Ecu.handle(
   // ---- Slips ----
 
   // A `stage` that's out of range is a slip. Only a warning, `discard` or the session's end forgets
-  // one.
+  // one. A line that isn't understood never gets here, so `serve_tester` has the claim about those.
   claim session.draft.has_slip == match request {
     :start_session(_) | :power_cycle | :discard => false
     :stage(_, _) if result is :stage(:out_of_range(_)) => true
@@ -294,12 +295,7 @@ pub fn Ecu.handle(
     :calibration => :calibration(@memory.snapshot())
     :faults => :faults(@memory.faults)
     :update(_) | :stage(_, _) if session.phase is not :unlocked => :locked
-    :update(update) => {
-      answer = @memory.carry_out(update, session.draft)
-      if answer is :applied(_) { session.discard_draft() }
-      if answer is :partial_draft { session.forget_slips() }
-      :update(answer)
-    }
+    :update(update) => :update(session.update(edit @memory, update))
     :stage(parameter, value) => :stage(session.stage(parameter, value))
     :draft => :draft(session.draft)
     :discard => {

@@ -1,6 +1,7 @@
 // What the control unit stores: its calibration, the earlier ones that an undo can bring back, and
 // its fault codes.
-import ./calibration { Calibration, Draft, Parameter }
+import ./calibration { Calibration, Parameter }
+import ./draft { Draft }
 
 const max_undoable = 16
 
@@ -79,7 +80,7 @@ pub spec fn is_carried_out(
     :write(parameter, _) => answer == :out_of_range(parameter) and identical(after, before)
     :apply(revision) | :undo(revision) if revision != before.revision =>
       answer == :conflict(before.revision) and identical(after, before)
-    :apply(_) if draft.is_empty() => answer is :no_draft and identical(after, before)
+    :apply(_) if not draft.has_values() => answer is :no_draft and identical(after, before)
     :apply(_) if draft.has_slip => answer is :partial_draft and identical(after, before)
     :apply(_) => {
       has_values = every parameter: Parameter {
@@ -97,8 +98,8 @@ pub spec fn is_carried_out(
   }
 }
 
-pub fn Memory.carry_out(edit self, update: Update, draft: Draft) -> UpdateAnswer {
-  claim is_carried_out(update, draft, old self, self, result)
+pub fn Memory.carry_out(edit self, update: Update, edit draft: Draft) -> UpdateAnswer {
+  claim is_carried_out(update, old draft, old self, self, result)
 
   match update {
     :write(parameter, value) => {
@@ -108,12 +109,14 @@ pub fn Memory.carry_out(edit self, update: Update, draft: Draft) -> UpdateAnswer
       :written(parameter, @snapshot())
     }
     :apply(revision) | :undo(revision) if revision != @revision => :conflict(@revision)
-    :apply(_) => {
-      if draft.is_empty() { return :no_draft }
-      if draft.has_slip { return :partial_draft }
-      @begin_undoable_change()
-      @calibration.set_all(draft)
-      :applied(@snapshot())
+    :apply(_) => match draft.submit() {
+      :no_values => :no_draft
+      :warned => :partial_draft
+      :ready(staged) => {
+        @begin_undoable_change()
+        staged.store_in(edit @calibration)
+        :applied(@snapshot())
+      }
     }
     :undo(_) => {
       @calibration = @past.pop() else return :nothing_to_undo
@@ -138,14 +141,14 @@ fn Memory.begin_undoable_change(edit self) {
 pub fn undo_cancels_a_change(
   take memory: Memory,
   update: Update,
-  draft: Draft,
-  later_draft: Draft,
+  edit draft: Draft,
+  edit later_draft: Draft,
 ) -> Bool {
   claim result
 
   before = copy memory
-  if memory.carry_out(update, draft) is not :written(_, _) | :applied(_) { return true }
-  answer = memory.carry_out(:undo(memory.revision), later_draft)
+  if memory.carry_out(update, edit draft) is not :written(_, _) | :applied(_) { return true }
+  answer = memory.carry_out(:undo(memory.revision), edit later_draft)
   answer is :undone(_)
     and memory.calibration == before.calibration
     and memory.past == before.past.last_items(15)

@@ -1,7 +1,8 @@
 // The text of the line protocol. What a tester typed may hold a key, so a reply only repeats it
 // through `echo.shown`.
 import ./access { Penalty, SequenceError }
-import ./calibration { Draft, Parameter }
+import ./calibration { Parameter }
+import ./draft { Draft }
 import ./echo
 import ./ecu { Reply, Request, Status }
 import ./memory { Snapshot }
@@ -107,7 +108,7 @@ fn format_calibration(snapshot: Snapshot) -> Text {
 }
 
 fn format_draft(draft: Draft) -> Text {
-  if draft.is_empty() { return "ok draft none" }
+  if not draft.has_values() { return "ok draft none" }
   values = Parameter.all.filter_map(
     parameter => draft.value(parameter).map(value => "{parameter.label}={value}")
   )

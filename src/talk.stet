@@ -71,7 +71,8 @@ pub fn serve_tester(edit connection: listener.Connection, secret: Secret) {
   // but for a slip if it's unlocked and a line since then wasn't understood.
   claim before ask_ecu(given) {
     (ask_ecu never called and given.phase is :default)
-      or (last ask_ecu(left) returned _ and given.follows(left, has_bad_line_since_request()))
+      or (last ask_ecu(left) returned _
+        and given.is_same_but_for_slip(left, has_bad_line_since_request()))
   }
 
   address = connection.address()
@@ -87,7 +88,7 @@ pub fn serve_tester(edit connection: listener.Connection, secret: Secret) {
 
     // A bad line doesn't close the connection. The listener turns web browsers away itself.
     command = protocol.parse(line) catch bad_line {
-      session.note_slip()
+      session.note_bad_line()
       send_line(edit connection, protocol.format_bad_line(bad_line, line))
       continue
     }
