@@ -18,15 +18,25 @@ pub table BadLine   | message: Str {
 
 pub const greeting = "ok bench ECU ready, type help for the commands"
 
+pub const max_line_size = 1_024
+
+// The last lines, each of which is sent as a connection closes.
+pub const bye = "ok bye"
+pub const busy = "error busy: the bench has too many connections"
+pub const silent = "error silent: closing a connection that isn't in use"
+pub const shutting_down = "error shutting-down: the bench is stopping"
+pub const line_too_long: Text = "error line-too-long: a line may have {max_line_size} bytes"
+
 pub const unfinished_line =
   "error unfinished-line: the last line had no newline, so it wasn't carried out"
 
+// A blank line gets no reply, with or without its newline.
 pub fn is_blank(line: [u8]) -> Bool { line.trim().is_empty() }
 
 pub fn parse(line: [u8]) -> Command fails BadLine {
+  if is_blank(line) { return :blank }
   text = line.lower_ascii().utf8_lossy()
   match text.words().list() {
-    [] => :blank
     ["help"] => :help
     ["quit"] => :quit
     ["ping"] => :request(:ping)

@@ -9,9 +9,6 @@ import ./ecu { Ecu, Reply, Request }
 import ./protocol
 import ./seed_key { Secret }
 
-const max_line_size = 1_024
-const bye = "ok bye"
-
 pub shared port Bench = SharedState<Ecu>
 
 pub fn listener_options(session_timeout: Duration) -> listener.Options {
@@ -29,7 +26,7 @@ pub fn serve_tester(edit connection: listener.Connection, secret: Secret) {
   claim before send_line(_, text) {
     text == protocol.greeting
       or text == protocol.help()
-      or text == bye
+      or text == protocol.bye
       or (text == protocol.unfinished_line and listener.Connection.read_line failed :closed)
       or (last listener.Connection.read_line returned line
         and protocol.BadLine.all.any(bad_line => text == protocol.format_bad_line(bad_line, line)))
@@ -80,7 +77,7 @@ pub fn serve_tester(edit connection: listener.Connection, secret: Secret) {
   send_line(edit connection, protocol.greeting)
   loop {
     connection.mark_idle()  // A shutdown doesn't wait for a connection that is between requests.
-    line = connection.read_line(max_line_size) catch :closed {
+    line = connection.read_line(protocol.max_line_size) catch :closed {
       // What's left has no newline. It may have been cut short, so it isn't carried out.
       if protocol.is_blank(connection.buffered()) { fail listener.EndReason.closed }
       return send_line(edit connection, protocol.unfinished_line)
@@ -96,7 +93,7 @@ pub fn serve_tester(edit connection: listener.Connection, secret: Secret) {
     match command {
       :blank => {}
       :help => send_line(edit connection, protocol.help())
-      :quit => return send_line(edit connection, bye)
+      :quit => return send_line(edit connection, protocol.bye)
       :request(request) => {
         reply = ask_ecu(edit session, request, secret)
         audit.log_reply(address, reply)  // This comes first, since sending may end the connection.
@@ -153,6 +150,8 @@ fn send_line(edit connection: listener.Connection, line: Str) {
 pub fn send_goodbye(socket: net.Conn, reason: listener.EndReason) {
   // A tester who is cut off is told why, unless it has gone or may be partway through a reply.
   claim Net.write.calls.size == if reason is :stopped(_) | :closed | :aborted { 0 } else { 1 }
+
+  // The line is written out on purpose, so that a mistake in `protocol.busy` fails this claim.
   claim before Net.write(_, bytes) {
     if reason is :full {
       bytes == "error busy: the bench has too many connections\n".bytes
@@ -160,10 +159,10 @@ pub fn send_goodbye(socket: net.Conn, reason: listener.EndReason) {
   }
 
   farewell = match reason {
-    :full => "error busy: the bench has too many connections"
-    :idle => "error silent: closing a connection that isn't in use"
-    :draining => "error shutting-down: the bench is stopping"
-    :too_long => "error line-too-long: a line may have {max_line_size} bytes"
+    :full => protocol.busy
+    :idle => protocol.silent
+    :draining => protocol.shutting_down
+    :too_long => protocol.line_too_long
     :stopped(_) | :closed | :aborted => return
   }
 
