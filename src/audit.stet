@@ -33,26 +33,16 @@ pub fn log_reply(address: addr.Addr?, reply: Reply) uses Log, Refusals {
   tester: (LogLine, LogLine) =
     ("tester", if address is some(known) { "{known}" } else { "unknown" })
   match reply {
-    :key(:unlocked) => {
-      settle_refusals()
-      logging.log(:info, "unlocked", [tester])
-    }
+    :key(:unlocked) => log_event(:info, "unlocked", [tester])
     :key(:wrong(penalty)) => {
-      settle_refusals()
-      logging.log(:warn, "wrong key", [tester], [("failures", penalty.failures)])
+      log_event(:warn, "wrong key", [tester], [("failures", penalty.failures)])
       if penalty.wait > 0s { log_penalty("lockout started", tester, penalty) }
     }
-    :power_cycled => {
-      settle_refusals()
-      logging.log(:info, "power cycled", [tester])
-    }
+    :power_cycled => log_event(:info, "power cycled", [tester])
     :update(:written(_, snapshot)) => log_change(tester, "write", snapshot)
     :update(:applied(snapshot)) => log_change(tester, "apply", snapshot)
     :update(:undone(snapshot)) => log_change(tester, "undo", snapshot)
-    :update(:faults_cleared) => {
-      settle_refusals()
-      logging.log(:info, "faults cleared", [tester])
-    }
+    :update(:faults_cleared) => log_event(:info, "faults cleared", [tester])
     :key(:out_of_sequence(error)) => if Refusals.add() {
       logging.log(:warn, "key refused", [tester, ("reason", "{error.name}")])
     }
@@ -81,6 +71,17 @@ pub fn settle_refusals() uses Log, Refusals {
   }
 }
 
+// Every event is logged here, so that the count of refusals always comes just before it.
+fn log_event(
+  level: logging.Level,
+  message: LogLine,
+  fields: [(LogLine, LogLine)],
+  numbers: [(LogLine, Int)] = [],
+) {
+  settle_refusals()
+  logging.log(level, message, fields, numbers)
+}
+
 fn log_change(tester: (LogLine, LogLine), command: Str, snapshot: Snapshot) {
   // The names are written out, since the log would put an interpolated one in quotes.
   numbers: List<(LogLine, Int)> = [
@@ -91,8 +92,7 @@ fn log_change(tester: (LogLine, LogLine), command: Str, snapshot: Snapshot) {
     ("fan_start", snapshot.calibration.value(:fan_start)),
   ]
 
-  settle_refusals()
-  logging.log(:info, "calibration changed", [tester, ("by", "{command}")], numbers)
+  log_event(:info, "calibration changed", [tester, ("by", "{command}")], numbers)
 }
 
 fn log_penalty(message: LogLine, tester: (LogLine, LogLine), penalty: Penalty) {
