@@ -1,6 +1,7 @@
 // Turns a line that wasn't understood into text that's safe to send back. A mistake such as
-// `kye KEY` puts a key in such a line, so whatever has a key's shape is hidden. This never sees the
-// real key or secret, since hiding only those would tell a tester whether a guess was right.
+// `kye KEY` puts a key in such a line, so a stretch with enough hex digits for one has them
+// hidden. A key that's spelled any other way is shown. This never sees the real key or secret,
+// since hiding only those would tell a tester whether a guess was right.
 
 const max_shown = 60
 

@@ -22,27 +22,49 @@ test "a line is cut to 60 characters after its gaps are closed up" {
 const key = "418BA880c5adebf5"
 const stars = "****************"
 
-test "a key is hidden with the letters a to f near it, and the rest of the line is shown" {
-  (before, shown_before, after) = each(
-    ("", "", ""),
-    ("kye ", "ky* ", ""),
-    ("read ", "r*** ", " now"),
-    ("key", "k*y", ""),
-    ("x", "x", "z!"),
-    ("fan-start ", "fan-start ", " write 900"),
+test "a stretch with 14 or more hex digits has them all hidden, and nothing else is" {
+  (digits, hidden) = each((key, stars), (key.repeat(2), stars.repeat(2)))  // a key, or the secret
+  (line, expected) = each(
+    // The letters a to f are digits too, as far as the nearest two other letters.
+    ("{digits}", "{hidden}"),
+    ("kye {digits}", "ky* {hidden}"),
+    ("read {digits} now", "r*** {hidden} now"),
+    ("key{digits}", "k*y{hidden}"),
+    ("x{digits}z!", "x{hidden}z!"),
+    ("fan-start {digits} write 900", "fan-start {hidden} write 900"),
+    // Gaps, punctuation, odd bytes and lone letters don't end a stretch.
+    ("key 418B A880\t C5AD EBF5 now", "k*y **** **** **** **** now"),
+    ("{key}0123 456789abcdef", "{stars}**** ************"),
+    ("41:8b:a8:80:c5:ad:eb:f5", "**:**:**:**:**:**:**:**"),
+    (
+      `["41", "8b", "a8", "80", "c5", "ad", "eb", "f5"]`,
+      `["**", "**", "**", "**", "**", "**", "**", "**"]`,
+    ),
+    ("read 4€18BA880C5ADEBF5", "r*** *???***************"),
+    ("418BA880xC5ADEBF5", "********x********"),
+    ("key 0x418BA880, 0xC5ADEBF5", "k*y *x********, *x********"),
+    // A key may lack a digit or two, and a long number looks just like one.
+    ("read 418BA880C5ADEBF", "r*** ***************"),
+    ("key 418B A880 C5AD EBF", "k*y **** **** **** ***"),
+    ("0x418BA880C5ADEBF", "*x***************"),
+    ("1:75:f9:2c:9:d4:6e:b3", "*:**:**:**:*:**:**:**"),
+    ("write idle-speed 1234567890123.45", "write idle-sp*** *************.**"),
   )
-  expect shown("{before}{key}{after}") == "{shown_before}{stars}{after}"
-  expect shown("{before}{key}{key}{after}") == "{shown_before}{stars}{stars}{after}"
+  expect shown(line) == expected
 }
 
-test "a key or a secret that's split into groups is hidden" {
-  expect shown("key 418B A880\t C5AD EBF5 now") == "k*y **** **** **** **** now"
-  expect shown("41:8b:a8:80:c5:ad:eb:f5") == "**:**:**:**:**:**:**:**"
-  expect shown("key 0x418BA880, 0xC5ADEBF5") == "k*y *x********, *x********"
-  expect shown("read 4€18BA880C5ADEBF5") == "r*** *???***************"
-  expect shown(`["41", "8b", "a8", "80", "c5", "ad", "eb", "f5"]`)
-    == `["**", "**", "**", "**", "**", "**", "**", "**"]`
-  expect shown("{key}0123 456789abcdef") == "{stars}**** ************"
+test "a stretch with fewer than 14 hex digits is shown" {
+  line = each(
+    "418BA880C5ADE",
+    "write idle-speed 1000.000000",
+    "stage idle-speed 1000 rev-limit 7000 fan-start 100",
+  )
+  expect shown(line) == line
+}
+
+// README.md warns of this limit.
+test "a whole key is shown if a word splits it into two short stretches" {
+  expect shown("418BA880 or C5ADEBF5") == "418BA880 or C5ADEBF5"
 }
 
 test "the cut doesn't show the start of a key" {
@@ -93,34 +115,13 @@ test "no spelling in README.md shows anything of a key or the secret, wherever i
   expect shown(lines[0]) == shown(lines[1])
 }
 
-test "14 hex digits are enough to be hidden, with lone letters among them" {
-  (line, expected) = each(
-    ("read 418BA880C5ADEBF", "r*** ***************"),
-    ("write idle-speed 1234567890123.45", "write idle-sp*** *************.**"),
-    ("key 418B A880 C5AD EBF", "k*y **** **** **** ***"),
-    ("418BA880xC5ADEBF5", "********x********"),
-    ("0x418BA880C5ADEBF", "*x***************"),
-    ("1:75:f9:2c:9:d4:6e:b3", "*:**:**:**:*:**:**:**"),
-  )
-  expect shown(line) == expected
-}
-
-test "what's too short for a key is shown" {
-  line = each(
-    "418BA880C5ADE",
-    "418BA880 or C5ADEBF5",
-    "write idle-speed 1000.000000",
-    "stage idle-speed 1000 rev-limit 7000 fan-start 100",
-  )
-  expect shown(line) == line
-}
-
-// Rule 16 of NOTES.md, worked out slowly.
+// The rule that hides keys, worked out slowly from README.md's words. Like `plainly_tidied`, it
+// shares nothing with the code or its spec functions, so that one mistake can't be in both.
 fn plainly_hidden(line: [u8]) -> List<u8> {
   // Each byte's stretch is numbered by the pairs of letters up to it.
   var stretches = List<Int>(), pairs = 0
   for at in 0..line.size {
-    if at > 0 and line[at - 1..=at].all(byte => byte.is_letter() and not is_hex(byte)) {
+    if at > 0 and line[at - 1..=at].all(byte => byte.is_letter() and not is_hex_digit(byte)) {
       pairs += 1
     }
 
@@ -129,20 +130,20 @@ fn plainly_hidden(line: [u8]) -> List<u8> {
 
   var digit_counts = List.filled(pairs + 1, 0)
   for at, byte in line {
-    if is_hex(byte) { digit_counts[stretches[at]] += 1 }
+    if is_hex_digit(byte) { digit_counts[stretches[at]] += 1 }
   }
 
-  List.filled_by(line.size, at => if is_hex(line[at]) and digit_counts[stretches[at]] >= 14 {
+  List.filled_by(line.size, at => if is_hex_digit(line[at]) and digit_counts[stretches[at]] >= 14 {
     '*'
   } else {
     line[at]
   })
 }
 
-fn is_hex(byte: u8) -> Bool { byte.to_digit(16) is not none }
+fn is_hex_digit(byte: u8) -> Bool { byte.to_digit(16) is not none }
 
-// The ticket's three steps, one after another.
-fn plainly_shown(line: [u8]) -> Text {
+// Closes up the gaps, marks the odd bytes and cuts the line, one step after another.
+fn plainly_tidied(line: [u8]) -> Text {
   words = line.split_where(byte => byte is ' ' | '\t' | '\r').filter(word => not word.is_empty())
   printable = words.map(word => word.map(byte => if byte is ' '..='~' { byte } else { '?' }))
   text = printable.map(word => word.utf8_lossy()).join(" ")
@@ -153,9 +154,7 @@ type Nibble = Int where 0 <= it <= 15
 type Stroke = space | tab | carriage_return | digit(Nibble) | hex_prefix | asterisk | byte(u8)
 type Repeats = Int where 1 <= it <= 20
 
-test "any line is shown as the three steps say, with its keys hidden" (
-  strokes: List<(Stroke, Repeats)>,
-) {
+test "any line is shown as the slow model says" (strokes: List<(Stroke, Repeats)>) {
   var line = List<u8>()
   for (stroke, repeats) in strokes {
     match stroke {
@@ -169,5 +168,5 @@ test "any line is shown as the three steps say, with its keys hidden" (
     }
   }
 
-  expect shown(line) == plainly_shown(plainly_hidden(line))
+  expect shown(line) == plainly_tidied(plainly_hidden(line))
 }

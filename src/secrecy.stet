@@ -1,6 +1,6 @@
 // Proves that the control unit gives away nothing about the secret, or about any key, except
-// whether a key unlocked the session, and that a line that's shown back doesn't either. Nothing
-// calls this code.
+// whether a key unlocked the session. It also proves that a line that's shown back gives away
+// nothing of a key that's typed in hex, as `echo.may_spell_key` describes. Nothing calls this code.
 import ./access { Session }
 import ./echo
 import ./ecu { Ecu, Reply, Request }
@@ -57,8 +57,10 @@ pub fn secret_and_key_change_nothing(
   }
 }
 
-// A line that isn't understood never reaches the control unit. Wherever it holds a key or the
-// secret, any other in that place would be shown just the same.
+// A line that isn't understood never reaches the control unit. If it has 14 or more hex digits with
+// no two of the letters g to z side by side among them, other digits in their place would be shown
+// just the same. This says nothing of a key that's spelled any other way, or of which error the
+// line gets.
 pub proof fn misplaced_key_changes_nothing(
   bad_line: BadLine,
   line: [u8],
