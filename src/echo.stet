@@ -3,6 +3,9 @@
 // hidden. A key that's spelled any other way is shown. This never sees the real key or secret,
 // since hiding only those would tell a tester whether a guess was right.
 
+// The claims and spec functions below write out 14 and 63 (60 and three dots) on purpose, and have
+// their own tests of a byte. A mistake in a constant or a set then fails a proof.
+
 const max_shown = 60
 
 // A key has 16 hex digits, but a couple may be left out, as leading zeros often are.

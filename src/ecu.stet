@@ -191,6 +191,7 @@ pub fn Ecu.handle(
   }
 
   // Safeguard: nobody is shut out for longer than the ceiling, or for a first or second wrong key.
+  // The 3 is written out on purpose, as SPEC.md gives it.
   claim if result is :seed(:locked_out(_)) and now >= before.last_failure {
     now - before.last_failure < before.policy.ceiling and before.failures >= 3
   }

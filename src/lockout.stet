@@ -1,5 +1,6 @@
 // How long testers wait for a seed after wrong keys.
 
+// The claims and `doubled_delay` write out 3 on purpose, so that a mistake here fails a proof.
 const first_delayed_failure = 3
 
 pub type PositiveDuration = Duration where it > 0s, "must be more than 0"

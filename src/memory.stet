@@ -3,6 +3,8 @@
 import ./calibration { Calibration, Parameter }
 import ./draft { Draft }
 
+// The claims write out 16 on purpose, and 15 for the changes that stay beside a new one, so that a
+// mistake here fails a proof.
 const max_undoable = 16
 
 // The calibration as it stands at one moment, and how many changes led to it.

@@ -1,5 +1,7 @@
 // Counts the refusals since the last event, so that repeated ones can't drown the log. A refusal is
 // a key that's out of sequence, or a seed that's asked for in a lockout.
+
+// The claim on `Tally` writes out 10 on purpose, so that a mistake here fails a proof.
 const max_logged = 10
 
 // There's one for the whole bench, so reconnecting gains nothing.
