@@ -76,6 +76,11 @@ pub fn serve_tester(edit connection: listener.Connection, secret: Secret) {
   var session = Session.new()
   send_line(edit connection, protocol.greeting)
   loop {
+    // The prover can find this by itself, but only in a long search that an edit may upset.
+    invariant (ask_ecu never called and session.phase is :default)
+      or (last ask_ecu(left) returned _
+        and session.is_same_but_for_slip(left, has_bad_line_since_request()))
+
     connection.mark_idle()  // A shutdown doesn't wait for a connection that is between requests.
     line = connection.read_line(protocol.max_line_size) catch :closed {
       // What's left has no newline. It may have been cut short, so it isn't carried out.
