@@ -4,7 +4,7 @@
 // since hiding only those would tell a tester whether a guess was right.
 
 // The claims and spec functions below write out 14 and 63 (60 and three dots) on purpose, and have
-// their own tests of a byte. A mistake in a constant or a set then fails a proof.
+// their own tests of a byte. So they can't share a mistake with the code's constants and sets.
 
 const max_shown = 60
 
