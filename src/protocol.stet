@@ -30,13 +30,10 @@ pub const line_too_long: Text = "error line-too-long: a line may have {max_line_
 pub const unfinished_line =
   "error unfinished-line: the last line had no newline, so it wasn't carried out"
 
-// A blank line gets no reply, with or without its newline.
-pub fn is_blank(line: [u8]) -> Bool { line.trim().is_empty() }
-
 pub fn parse(line: [u8]) -> Command fails BadLine {
-  if is_blank(line) { return :blank }
   text = line.lower_ascii().utf8_lossy()
   match text.words().list() {
+    [] => :blank
     ["help"] => :help
     ["quit"] => :quit
     ["ping"] => :request(:ping)
@@ -59,6 +56,12 @@ pub fn parse(line: [u8]) -> Command fails BadLine {
     ["power-cycle"] => :request(:power_cycle)
     else => fail BadLine.unknown_command
   }
+}
+
+// A blank line gets no reply, with or without its newline.
+pub fn is_blank(line: [u8]) -> Bool {
+  command = parse(line) catch _ { return false }
+  command is :blank
 }
 
 fn parse_parameter(name: Str) -> Parameter fails BadLine {
